@@ -70,8 +70,12 @@ pub fn Cast.can_pair(self, a: Id, b: Id) -> Bool {
   @pieces[a].kind != @pieces[b].kind and @hearts(a, b) > 0
 }
 
+pub const max_appeal = 24 * cast_size
+
 // Hearts decide a ranking. A tie goes to the nearer size, and then to the earlier name.
 pub fn Cast.appeal(self, judge: Id, other: Id) -> Int {
+  claim 0 < result <= max_appeal
+
   nearness = 2 - @pieces[judge].size_gap(@pieces[other])
   (@hearts(judge, other) * 3 + nearness) * cast_size + (cast_size - other)
 }

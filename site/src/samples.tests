@@ -1,4 +1,5 @@
 // Small casts for tests whose answers are worked out by hand.
+import ./cupboard { Cupboard }
 import ./pieces { Cast, Color, Feature, Kind, Piece, PieceSize, Shape, Taste, cast_size }
 
 // Reads a line such as "Ann small round red lid size shape", which ends with the piece's taste.
@@ -24,4 +25,20 @@ pub fn cast_of(lines: [Str]) -> Cast {
   }
 
   Cast { pieces }
+}
+
+// Ann is with Bob and Cat with Dan, and those four belong to the first player. The others are in
+// the drawer. Eve breaks up both couples, Fay lures Ann away, and Gus suits nobody.
+pub fn two_couples() -> Cupboard {
+  var cupboard = Cupboard(cast_of([
+    "Ann small square red lid color size",
+    "Bob large round red tub size shape",
+    "Cat medium square yellow lid color shape",
+    "Dan small square blue tub size shape",
+    "Eve large round yellow lid size shape",
+    "Fay small triangular red tub shape color",
+    "Gus large triangular blue tub size shape",
+  ]))
+  for id in 0..4 { _ = cupboard.introduce(id, :first) }
+  cupboard
 }

@@ -1,0 +1,148 @@
+// The cupboard between turns, and the chain of proposals that a newcomer sets off.
+import ./pieces { Cast, Id, Kind, cast_size, max_appeal }
+import ./shelves { Player, Shelves }
+
+// Only this file can make or change a Cupboard, so any other that has one knows that it's settled.
+pub type Cupboard { pub readonly shelves: Shelves }
+  claim are_proper_couples(@shelves)
+  claim is_settled(@shelves)
+
+// Partners are each other's, are both in the cupboard, and are a lid and a tub that can pair.
+spec fn are_proper_couples(shelves: Shelves) -> Bool {
+  every id: Id {
+    if shelves.partners[id] is some(partner) {
+      shelves.partners[partner] == id and shelves.holds(id) and shelves.cast.can_pair(id, partner)
+    }
+  }
+}
+
+spec fn is_settled(shelves: Shelves) -> Bool {
+  every a: Id {
+    every b: Id { not would_elope(shelves, a, b) }
+  }
+}
+
+spec fn would_elope(shelves: Shelves, a: Id, b: Id) -> Bool {
+  shelves.is_willing(a, b) and shelves.is_willing(b, a)
+}
+
+// One step of a chain. The seeker, who was single, paired with `found`, who left `jilted` for it.
+pub data Link { seeker: Id, found: Id, jilted: Id? }
+
+pub fn Cupboard.new(take cast: Cast) -> Cupboard {
+  Cupboard { shelves: Shelves { cast: Frozen.of(cast) } }
+}
+
+// Adds a piece from the drawer, and follows the chain to its end. Only one piece is ever restless:
+// first the newcomer, and then whoever was jilted last.
+pub fn Cupboard.introduce(edit self, newcomer: Id, player: Player) -> List<Link> {
+  require not @shelves.holds(newcomer)
+  claim terminates
+  claim identical(@shelves.cast, old @shelves.cast)
+  claim every id: Id {
+    @shelves.owners[id] == if id == newcomer { some(player) } else { (old @shelves).owners[id] }
+  }
+
+  @shelves.owners[newcomer] = player
+  var chain = List<Link>(), seeker = newcomer
+  loop {
+    invariant are_proper_couples(@shelves) and is_the_only_restless(@shelves, seeker)
+    invariant @shelves.kind(seeker) == @shelves.kind(newcomer)
+    decreases room_to_trade_up(@shelves, @shelves.kind(newcomer), cast_size)
+
+    found = best_willing(@shelves, seeker) else return chain
+    jilted = trade_up(edit @shelves, seeker, found)
+    chain.push(Link { seeker, found, jilted })
+    seeker = jilted else return chain
+  }
+}
+
+// For a lid, this is the first tub on its list to say yes. For a tub, it's the best of the lids
+// that come and propose.
+fn best_willing(shelves: Shelves, seeker: Id) -> Id? {
+  claim is_best_willing(shelves, seeker, result, cast_size)
+
+  var best: Id? = none
+  for other in 0..cast_size {
+    invariant is_best_willing(shelves, seeker, best, other)
+
+    if not shelves.is_willing(other, seeker) { continue }
+    if best is some(rival) and shelves.cast.prefers(seeker, rival, other) { continue }
+    best = other
+  }
+
+  best
+}
+
+// Returns whoever `found` leaves for the seeker.
+fn trade_up(edit shelves: Shelves, seeker: Id, found: Id) -> Id? {
+  proved require are_proper_couples(shelves) and is_the_only_restless(shelves, seeker)
+  proved require is_best_willing(shelves, seeker, found, cast_size)
+  claim identical(shelves.cast, old shelves.cast) and shelves.owners == old shelves.owners
+  claim are_proper_couples(shelves)
+  claim if result is some(jilted) {
+    is_the_only_restless(shelves, jilted) and shelves.kind(jilted) == shelves.kind(seeker)
+  } else {
+    is_settled(shelves)
+  }
+
+  claim room_to_trade_up(shelves, shelves.kind(seeker), cast_size)
+    < room_to_trade_up(old shelves, shelves.kind(seeker), cast_size)
+
+  spec before = shelves
+  jilted = shelves.partners[found]
+  shelves.separate(found)
+  shelves.join(seeker, found)
+  proof one_is_happier(before, shelves, shelves.kind(seeker), found, cast_size)
+  jilted
+}
+
+spec fn is_best_willing(shelves: Shelves, seeker: Id, best: Id?, among: Int) -> Bool {
+  (if best is some(found) { shelves.is_willing(found, seeker) }) and every other: Id {
+    if other < among and shelves.is_willing(other, seeker) {
+      best is some(found) and not shelves.cast.prefers(seeker, other, found)
+    }
+  }
+}
+
+spec fn is_the_only_restless(shelves: Shelves, seeker: Id) -> Bool {
+  shelves.holds(seeker) and shelves.partners[seeker] is none and every a: Id {
+    every b: Id {
+      if would_elope(shelves, a, b) { a == seeker or b == seeker }
+    }
+  }
+}
+
+// A chain ends because each link makes one piece of the other kind happier, and none sadder.
+spec fn room_to_trade_up(shelves: Shelves, seeking: Kind, among: Int) -> Int {
+  claim result >= 0
+
+  if among <= 0 or among > cast_size { return 0 }
+  room_to_trade_up(shelves, seeking, among - 1) + longing(shelves, seeking, among - 1)
+}
+
+spec fn longing(shelves: Shelves, seeking: Kind, id: Id) -> Int {
+  if shelves.kind(id) == seeking { return 0 }
+  partner = shelves.partners[id] else return max_appeal
+  max_appeal - shelves.cast.appeal(id, partner)
+}
+
+proof fn one_is_happier(before: Shelves, after: Shelves, seeking: Kind, lucky: Id, among: Int) {
+  require among <= cast_size and longing(after, seeking, lucky) < longing(before, seeking, lucky)
+  require every id: Id { longing(after, seeking, id) <= longing(before, seeking, id) }
+
+  spec gain = room_to_trade_up(before, seeking, among) - room_to_trade_up(after, seeking, among)
+  claim if lucky < among { gain > 0 } else { gain >= 0 }
+
+  if among > 0 { one_is_happier(before, after, seeking, lucky, among - 1) }
+}
+
+// The same rules from a player's side, in the hearts that the page shows.
+pub proof fn nobody_is_shared_or_shortchanged(cupboard: Cupboard, a: Id, b: Id) {
+  spec shelves = cupboard.shelves
+  claim if a != b and shelves.partners[a] is not none { shelves.partners[a] != shelves.partners[b] }
+  claim if shelves.holds(a) and shelves.holds(b) and shelves.kind(a) != shelves.kind(b) {
+    shelves.cast.hearts(a, b) <= shelves.hearts_of(a)
+      or shelves.cast.hearts(b, a) <= shelves.hearts_of(b)
+  }
+}

@@ -1,0 +1,56 @@
+// Who is in the cupboard and who is with whom, at any moment, even in the middle of a chain.
+import ./pieces { Cast, Hearts, Id, Kind, Piece, cast_size, everyone }
+
+pub type Player = first | second
+
+pub fn Player.other(self) -> Player {
+  if self == :first { :second } else { :first }
+}
+
+// A piece that has no owner is still in the drawer.
+pub data Shelves {
+  cast: Frozen<Cast>,
+  owners: [Player?; cast_size] = [none; cast_size],
+  partners: [Id?; cast_size] = [none; cast_size],
+}
+
+pub fn Shelves.piece(self, id: Id) -> read Piece { @cast.pieces[id] }
+
+pub fn Shelves.kind(self, id: Id) -> Kind { @cast.pieces[id].kind }
+
+pub fn Shelves.name(self, id: Id) -> Str { @cast.pieces[id].name }
+
+pub fn Shelves.holds(self, id: Id) -> Bool { @owners[id] is not none }
+
+pub fn Shelves.drawer(self) -> List<Id> { everyone.filter(id => not @holds(id)) }
+
+pub fn Shelves.residents(self, kind: Kind) -> List<Id> {
+  everyone.filter(id => @holds(id) and @piece(id).kind == kind)
+}
+
+// Whether the judge is in the cupboard, and prefers the other to its current situation.
+pub fn Shelves.is_willing(self, judge: Id, other: Id) -> Bool {
+  if not @holds(judge) or not @cast.can_pair(judge, other) { return false }
+  current = @partners[judge] else return true
+  @cast.prefers(judge, other, current)
+}
+
+// Leaves the piece single, and its partner too.
+pub fn Shelves.separate(edit self, id: Id) {
+  if @partners[id] is some(partner) { @partners[partner] = none }
+  @partners[id] = none
+}
+
+pub fn Shelves.join(edit self, a: Id, b: Id) {
+  @partners[a] = b
+  @partners[b] = a
+}
+
+pub fn Shelves.hearts_of(self, id: Id) -> Hearts {
+  partner = @partners[id] else return 0
+  @cast.hearts(id, partner)
+}
+
+pub fn Shelves.score(self, player: Player) -> Int {
+  everyone.sum(id => if @owners[id] == player { @hearts_of(id) } else { 0 })
+}
