@@ -16,7 +16,7 @@ spec fn are_proper_couples(shelves: Shelves) -> Bool {
   }
 }
 
-spec fn is_settled(shelves: Shelves) -> Bool {
+pub spec fn is_settled(shelves: Shelves) -> Bool {
   every a: Id {
     every b: Id { not would_elope(shelves, a, b) }
   }

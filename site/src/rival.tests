@@ -1,0 +1,73 @@
+import ./deal { deal }
+import ./game { replay }
+import ./samples { two_couples }
+
+test "a newcomer is judged by the end of its chain, and not by its first breakup" {
+  // Eve takes Bob from Ann, which leaves the first player 10. Then Ann takes Dan, which makes 15.
+  var cupboard = two_couples()
+  _ = cupboard.introduce(4, :second)
+  expect Rival.kevin.outlook(cupboard, :second, :first, 0) == -15
+  expect Rival.marge.outlook(cupboard, :second, :first, 0) == 6 - 15
+}
+
+test "of two equally good newcomers, it takes the greater homewrecker" {
+  best = best_of([
+    Appraisal { newcomer: 0, value: 3, breakups: 1 },
+    Appraisal { newcomer: 1, value: 3, breakups: 2 },
+    Appraisal { newcomer: 2, value: 2, breakups: 5 },
+  ])
+  expect best?.newcomer == 1
+}
+
+fn after(take game: Game, newcomer: Id) -> Game {
+  expect game.play(newcomer)
+  game
+}
+
+fn lead_of_second(game: Game) -> Int {
+  game.cupboard.shelves.score(:second) - game.cupboard.shelves.score(:first)
+}
+
+// Plays out every possible ending.
+fn final_lead_of_second(game: Game) -> Int {
+  if game.is_over() { return lead_of_second(game) }
+  leads = game.cupboard.shelves.drawer().map(id => final_lead_of_second(after(game, id))).sorted()
+  leads[if game.player_to_move() == :first { 0 } else { leads.size - 1 }]
+}
+
+fn game_after(turns: Int) -> Game {
+  cupboard = deal(each(1, 2, 3))
+  replay(cupboard, cupboard.shelves.drawer()[..turns])
+}
+
+test "Kevin leaves you with as few hearts as he can" {
+  game = game_after(3)
+  choice = Rival.kevin.choose(game) else panic("it's his turn")
+  left = game.cupboard.shelves.drawer().map(id => after(game, id).cupboard.shelves.score(:first))
+  expect after(game, choice).cupboard.shelves.score(:first) == left.min()
+}
+
+test "Aunt Marge expects your best reply, and counts the couples of yours that she'd split" {
+  game = game_after(1)
+  shelves = game.cupboard.shelves
+  for appraisal in Rival.marge.appraise_drawer(game) {
+    next = after(game, appraisal.newcomer)
+    leads = next.cupboard.shelves.drawer().map(id => lead_of_second(after(next, id)))
+    expect appraisal.value == leads.min()
+    expect appraisal.breakups == shelves.residents(:lid).count(lid => {
+      tub = shelves.partners[lid] else return false
+      next.cupboard.shelves.partners[lid] != tub
+        and [lid, tub].any(id => shelves.owners[id] == :first)
+    })
+  }
+}
+
+test "the Landlady plays the ending perfectly, and doesn't look past it" {
+  game = game_after(each(7, 9))
+  choice = Rival.landlady.choose(game) else panic("it's her turn")
+  expect final_lead_of_second(after(game, choice)) == final_lead_of_second(game)
+}
+
+test "there's nothing to choose once the game is over" {
+  expect Rival.kevin.choose(game_after(10)) is none
+}
