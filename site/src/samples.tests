@@ -1,6 +1,7 @@
 // Small casts for tests whose answers are worked out by hand.
 import ./cupboard { Cupboard }
-import ./pieces { Cast, Color, Feature, Kind, Piece, PieceSize, Shape, Taste, cast_size }
+import ./game { Game, Turn }
+import ./pieces { Cast, Color, Feature, Id, Kind, Piece, PieceSize, Shape, Taste, cast_size }
 
 // Reads a line such as "Ann small round red lid size shape", which ends with the piece's taste.
 pub fn piece(line: Str) -> Piece { read_piece(line) else panic("that isn't a piece") }
@@ -41,4 +42,9 @@ pub fn two_couples() -> Cupboard {
   ]))
   for id in 0..4 { _ = cupboard.introduce(id, :first) }
   cupboard
+}
+
+// The first player adds this piece to the two couples.
+pub fn turn_with(newcomer: Id) -> Turn {
+  Game(two_couples()).foresee(newcomer) else panic("that piece isn't in the drawer")
 }
