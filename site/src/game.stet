@@ -9,6 +9,12 @@ pub data Turn { player: Player, newcomer: Id, chain: List<Link>, before: Shelves
 
 pub fn Turn.breakups(self) -> Int { @chain.count(link => link.jilted is not none) }
 
+// The piece that the chain ends on, if that finds nobody.
+pub fn Turn.loner(self) -> Id? {
+  last = @chain.last() else return @newcomer
+  last.jilted
+}
+
 pub fn Turn.gain(self, player: Player) -> Int { @after.score(player) - @before.score(player) }
 
 pub type Game { pub readonly cupboard: Cupboard, pub readonly turns: List<Turn> }
