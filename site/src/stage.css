@@ -1,0 +1,19 @@
+.cupboard {
+  position: relative;
+  border: var(--frame) solid var(--paint);
+  border-radius: 18px 18px 0 0;
+  background: var(--paint);
+}
+
+svg { display: block; width: 100%; height: auto; border-radius: 8px; box-shadow: 0 0 0 3px var(--paint-shade); user-select: none }
+
+.name-tag rect { fill: var(--tag); stroke: var(--tag-edge) }
+.name-tag text { fill: var(--tag-ink); font-size: 15px; font-weight: 700; text-anchor: middle }
+.name-tag tspan { fill: var(--tag-heart) }
+
+@media (prefers-reduced-motion: no-preference) {
+  .resident { transition: translate 0.6s cubic-bezier(0.4, 0, 0.3, 1.15), opacity 0.3s; animation: climb-in 0.7s ease-out }
+  .name-tag { transition: translate 0.4s }
+}
+
+@keyframes climb-in { from { transform: translateY(420px) rotate(-30deg) } 70% { transform: translateY(-14px) } }

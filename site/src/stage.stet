@@ -1,0 +1,64 @@
+// The cupboard, with everyone in it.
+import ./figures { Lid, Tub, radius }
+import ./pieces { Id }
+import ./scenery { Scenery }
+import ./shelves { Shelves }
+import ./staging { Actor, Layout, actors }
+
+fn layout_for_window() -> Layout {
+  if Window.size().0 < 640 { :tall } else { :wide }
+}
+
+pub view Stage(shelves: Shelves, moves: List<Id>) {
+  var layout = layout_for_window()
+  live placed = actors(shelves, moves, @layout)
+
+  task follow_window {
+    loop {
+      await Window.wait_for(["resize"])
+      @layout = layout_for_window()
+    }
+  }
+
+  <div class="cupboard">
+    <svg viewBox="0 0 {@layout.width} {@layout.height()}" role="group" aria-label="The cupboard">
+      <Scenery layout={@layout}/>
+      for actor in @placed { <Resident actor={actor} shelves={shelves}/> }
+    </svg>
+  </div>
+}
+
+view Resident(actor: Actor, shelves: Shelves) {
+  piece = shelves.piece(actor.id)
+
+  <g
+    class="resident"
+    style.translate="{actor.at.x}px {actor.at.y}px"
+    style.--offbeat="{-730 * actor.id}ms"
+  >
+    <g class="figure {actor.mood.name}">
+      match piece.kind {
+        :tub => <Tub piece={piece} mood={actor.mood}/>
+        :lid => <Lid piece={piece} mood={actor.mood} is_seated={actor.is_seated}/>
+      }
+    </g>
+    <NameTag actor={actor} shelves={shelves}/>
+  </g>
+}
+
+// A tag is stuck to the edge of the shelf, except that a seated lid has its own overhead.
+view NameTag(actor: Actor, shelves: Shelves) {
+  piece = shelves.piece(actor.id)
+  owner = shelves.owners[actor.id] else return
+  width = 44.0 + 8.5 * F64(piece.name.size)
+  y = match piece.kind {
+    :tub => 16.0
+    :lid if actor.is_seated => -0.62 * radius(piece.size) - 9.0
+    :lid => 1.22 * radius(piece.size) + 16.0
+  }
+
+  <g class="name-tag {owner.name}" style.translate="0 {y}px">
+    <rect x={-width / 2.0} y="-10.5" width={width} height="21" rx="4"/>
+    <text y="5">"{piece.name} "<tspan>"♥{shelves.hearts_of(actor.id)}"</tspan></text>
+  </g>
+}

@@ -1,0 +1,84 @@
+// Where each piece stands, and the face that it makes.
+import ./faces { Mood }
+import ./figures { radius, rim_height }
+import ./pieces { Id }
+import ./shelves { Shelves }
+
+// Single lids have the top shelf, which is number 0, and tubs have those below it.
+pub table Layout | width: F64 | tub_shelves: Int {
+  wide           | 840.0      | 2
+  tall           | 560.0      | 3
+}
+
+const shelf_spacing = 166.0
+
+pub fn shelf_y(shelf: Int) -> F64 { 150.0 + F64(shelf) * shelf_spacing }
+
+pub fn Layout.height(self) -> F64 { shelf_y(@tub_shelves) + 28.0 }
+
+pub data Point { x: F64, y: F64 }
+
+pub data Actor { key id: Id, at: Point, mood: Mood, is_seated: Bool = false }
+
+// The tubs come first, so that lids are drawn over them. `moves` has the newcomers in order.
+pub fn actors(shelves: Shelves, moves: [Id], layout: Layout) -> List<Actor> {
+  var placed = place_tubs(shelves, moves, layout)
+  singles = shelves.residents(:lid).filter(id => shelves.partners[id] is none)
+  for id in shelves.residents(:lid) {
+    mood = everyday_mood(shelves, id)
+    if shelves.partners[id] is some(tub) {
+      at = seated(shelves, id, actor_of(placed, tub))
+      placed.push(Actor { id, at, mood, is_seated: true })
+    } else {
+      x = spread(singles.count(other => other < id), singles.size, layout)
+      placed.push(Actor { id, at: standing(shelves, id, Point { x, y: shelf_y(0) }), mood })
+    }
+  }
+
+  placed
+}
+
+pub fn actor_of(placed: [Actor], id: Id) -> Actor {
+  placed.first_where(actor => actor.id == id) else panic("that piece isn't in the cupboard")
+}
+
+// Tubs are dealt out to the shelves as they arrive, so none ever changes its shelf.
+fn place_tubs(shelves: Shelves, moves: [Id], layout: Layout) -> List<Actor> {
+  tubs = shelves.residents(:tub).sorted_by(id => moves.find(id) else -1)
+  rows = layout.tub_shelves
+  List.filled_by(tubs.size, order => {
+    row = order % rows
+    x = spread(order / rows, (tubs.size - row).ceil_div(rows), layout)
+    Actor {
+      id: tubs[order],
+      at: Point { x, y: shelf_y(row + 1) },
+      mood: everyday_mood(shelves, tubs[order]),
+    }
+  })
+}
+
+// The x of one of `count` pieces that share a shelf.
+fn spread(position: Int, count: Int, layout: Layout) -> F64 {
+  gap = min(240.0, (layout.width - 30.0) / F64(count))
+  layout.width / 2.0 + gap * (F64(position) - F64(count - 1) / 2.0)
+}
+
+// A lid that's too large sits further back, so that it doesn't hide its tub's face.
+fn seated(shelves: Shelves, lid: Id, tub: Actor) -> Point {
+  overhang = max(0.0, radius(shelves.piece(lid).size) - radius(shelves.piece(tub.id).size))
+  Point { x: tub.at.x, y: tub.at.y - rim_height(shelves.piece(tub.id)) - 5.0 - 0.65 * overhang }
+}
+
+fn standing(shelves: Shelves, lid: Id, feet: Point) -> Point {
+  Point { x: feet.x, y: feet.y - 1.22 * radius(shelves.piece(lid).size) }
+}
+
+pub fn everyday_mood(shelves: Shelves, id: Id) -> Mood {
+  if not shelves.holds(id) { return :hopeful }
+  match shelves.hearts_of(id) {
+    0 => :lonely
+    1..=3 => :restless
+    4..=5 => :hopeful
+    else => :happy
+  }
+}
