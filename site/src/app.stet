@@ -1,11 +1,24 @@
-import ./deal { deal }
+import ./drawer { Drawer }
+import ./prompt { Prompt }
+import ./scoreboard { Scoreboard }
+import ./session
 import ./stage { Stage }
 
-var cupboard = deal(1)
-
 view Page() {
-  <main class="kitchen light">
-    <header><h1>"The Lids Are Leaving"</h1></header>
-    <div class="dresser"><Stage shelves={@cupboard.shelves} moves={[]}/></div>
-  </main>
+  <div class="kitchen light">
+    <main>
+      <header>
+        <hgroup>
+          <h1>"The Lids Are " <em>"Leaving"</em></h1>
+          <p>"A dish soap opera in ten episodes"</p>
+        </hgroup>
+      </header>
+      <Scoreboard/>
+      <div class="dresser">
+        <Stage shelves={session.shelves} moves={session.game.moves()}/>
+        <Prompt/>
+        <Drawer/>
+      </div>
+    </main>
+  </div>
 }

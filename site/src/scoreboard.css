@@ -1,0 +1,24 @@
+.scoreboard { grid-area: scores; display: grid; grid-template-columns: 1fr 1fr; gap: 10px }
+
+.household {
+  display: grid;
+  grid-template-columns: auto 1fr;
+  align-items: baseline;
+  padding: 8px 12px;
+  border: 1px solid var(--tag-edge);
+  border-radius: 12px;
+  background: var(--tag);
+  color: var(--tag-ink);
+  line-height: 1.2;
+}
+
+.to-move { box-shadow: 0 0 0 4px #ffcb3d }
+b { grid-column: 1 / -1 }
+small { color: inherit; text-align: end; opacity: 0.8 }
+.score { color: var(--tag-heart); font-size: 1.8rem; font-weight: 700 }
+
+@media (prefers-reduced-motion: no-preference) {
+  .score { animation: beat 0.4s }
+}
+
+@keyframes beat { 40% { scale: 1.25 } }

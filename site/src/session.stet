@@ -1,0 +1,63 @@
+// The game that's being played, and everything that changes it.
+import ./deal { DealNumber, deal, deal_count }
+import ./game { Game }
+import ./pieces { Id }
+import ./rival { Rival }
+import ./shelves { Player }
+
+const rummage_time = 110ms
+
+pub var deal_number = DealNumber(1 + Random.below(deal_count))
+pub var rival: Rival? = :kevin
+pub var game = Game(deal(@deal_number))
+pub var selected: Id? = none
+var touched: Id? = none
+
+pub live shelves = @game.cupboard.shelves
+
+pub type Phase = choosing | rummaging | over
+
+pub live phase: Phase = if @game.is_over() {
+  :over
+} else if @rival is not none and @game.player_to_move() == :second {
+  :rummaging
+} else {
+  :choosing
+}
+
+// The piece that the rival has its hand on.
+pub live considered = if @phase == :rummaging { @touched } else { none }
+
+pub fn name_of(player: Player) -> Text {
+  match (@rival, player) {
+    (some(_), :first) => "You"
+    (some(opponent), :second) => opponent.title
+    (none, _) => "Player {Int(player) + 1}"
+  }
+}
+
+pub fn select(id: Id?) { @selected = id }
+
+pub fn introduce_selected() {
+  if @phase == :choosing and @selected is some(newcomer) { play(newcomer) }
+}
+
+fn play(newcomer: Id) {
+  if not @game.play(newcomer) { return }
+  @selected = none
+}
+
+task take_rivals_turn {
+  run while @phase == :rummaging
+
+  opponent = @rival else return
+  for id in @shelves.drawer().sorted_by(id => Int(@shelves.kind(id))) {
+    @touched = id
+    await sleep(rummage_time)
+  }
+
+  choice = opponent.choose(@game) else return
+  @touched = choice
+  await sleep(rummage_time * 6)
+  play(choice)
+}
