@@ -1,8 +1,10 @@
+import widgets/tooltips
 import ./drawer { Drawer }
 import ./prompt { Prompt }
 import ./scoreboard { Scoreboard }
 import ./session
 import ./stage { Stage }
+import ./theater
 
 view Page() {
   <div class="kitchen light">
@@ -15,10 +17,11 @@ view Page() {
       </header>
       <Scoreboard/>
       <div class="dresser">
-        <Stage shelves={session.shelves} moves={session.game.moves()}/>
+        <Stage shelves={session.shelves} moves={session.game.moves()} beat={theater.beat}/>
         <Prompt/>
         <Drawer/>
       </div>
     </main>
+    <tooltips.Tooltips/>
   </div>
 }

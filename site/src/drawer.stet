@@ -24,7 +24,7 @@ view Spare(id: Id) {
     class="plain spare"
     class.considered={is_considered}
     aria-label={piece.name}
-    title={piece.description()}
+    data-tip={piece.description()}
     aria-pressed={is_selected}
     on.click={session.select(id)}
   >

@@ -1,9 +1,14 @@
 // The strip between the cupboard and the drawer, which says what's going on and what to do next.
+import icons { Icon }
+import ./game { turn_count }
+import ./narration { caption_of }
 import ./session
+import ./theater
 
 pub view Prompt() {
   <div class="prompt" tabindex="-1">
-    <p role="status">{message()}</p>
+    <div><small>{heading()}</small><p role="status">{message()}</p></div>
+    if session.phase == :watching { <EpisodeControls/> }
     if session.phase == :choosing
         and session.selected is some(id)
         and not session.shelves.holds(id) {
@@ -14,11 +19,35 @@ pub view Prompt() {
   </div>
 }
 
+view EpisodeControls() {
+  pause = if theater.is_paused { "Resume" } else { "Pause" }
+
+  <button class="icon" aria-label={pause} data-tip={pause} on.click={theater.toggle_pause()}>
+    <Icon name={if theater.is_paused { icons.play } else { icons.pause }}/>
+  </button>
+  <button class="icon" aria-label="Next line" data-tip="Next line" on.click={theater.next_beat()}>
+    <Icon name={icons.step_forward}/>
+  </button>
+  <button on.click={theater.stop()}>"Skip"</button>
+}
+
+fn heading() -> Text {
+  match session.phase {
+    :choosing | :rummaging => "Episode {session.game.turns.size + 1} of {turn_count}"
+    :watching => {
+      turn = session.game.turns[theater.episode - 1]
+      "Episode {theater.episode}: {session.name_of(turn.player)} added {turn.after.name(turn.newcomer)}"
+    }
+    :over => "The end"
+  }
+}
+
 fn message() -> Text {
   mover = session.name_of(session.game.player_to_move())
   match session.phase {
     :choosing if session.rival is none => "{mover}, pick a newcomer from the drawer."
     :choosing => "Your turn. Pick a newcomer from the drawer."
+    :watching => theater.beat.map(caption_of) else ""
     :rummaging => "{mover} is rummaging for someone to break up your household…"
     :over => verdict()
   }

@@ -1,23 +1,28 @@
 // The game that's being played, and everything that changes it.
+import router
 import ./deal { DealNumber, deal, deal_count }
 import ./game { Game }
 import ./pieces { Id }
 import ./rival { Rival }
 import ./shelves { Player }
+import ./theater
 
 const rummage_time = 110ms
 
-pub var deal_number = DealNumber(1 + Random.below(deal_count))
+pub var deal_number = linked_deal() else random_deal()
 pub var rival: Rival? = :kevin
 pub var game = Game(deal(@deal_number))
 pub var selected: Id? = none
 var touched: Id? = none
 
-pub live shelves = @game.cupboard.shelves
+// What's on the screen, which is behind the game while an episode plays.
+pub live shelves = theater.beat?.shelves else @game.cupboard.shelves
 
-pub type Phase = choosing | rummaging | over
+pub type Phase = choosing | watching | rummaging | over
 
-pub live phase: Phase = if @game.is_over() {
+pub live phase: Phase = if theater.beat is not none {
+  :watching
+} else if @game.is_over() {
   :over
 } else if @rival is not none and @game.player_to_move() == :second {
   :rummaging
@@ -27,6 +32,10 @@ pub live phase: Phase = if @game.is_over() {
 
 // The piece that the rival has its hand on.
 pub live considered = if @phase == :rummaging { @touched } else { none }
+
+fn linked_deal() -> DealNumber? { DealNumber.of(try router.query("deal")?.to_int()) }
+
+pub fn random_deal() -> DealNumber { 1 + Random.below(deal_count) }
 
 pub fn name_of(player: Player) -> Text {
   match (@rival, player) {
@@ -45,6 +54,12 @@ pub fn introduce_selected() {
 fn play(newcomer: Id) {
   if not @game.play(newcomer) { return }
   @selected = none
+  watch(@game.turns.size)
+}
+
+// Episodes are numbered from 1.
+pub fn watch(episode: Int) {
+  if @game.turns.get(episode - 1) is some(turn) { theater.show(turn, episode) }
 }
 
 task take_rivals_turn {

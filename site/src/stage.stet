@@ -1,17 +1,21 @@
 // The cupboard, with everyone in it.
+import ./directing { direct }
+import ./effects { Bubble, Effects }
 import ./figures { Lid, Tub, radius }
 import ./pieces { Id }
 import ./scenery { Scenery }
 import ./shelves { Shelves }
 import ./staging { Actor, Layout, actors }
+import ./story { Beat }
 
 fn layout_for_window() -> Layout {
   if Window.size().0 < 640 { :tall } else { :wide }
 }
 
-pub view Stage(shelves: Shelves, moves: List<Id>) {
+pub view Stage(shelves: Shelves, moves: List<Id>, beat: Beat?) {
   var layout = layout_for_window()
-  live placed = actors(shelves, moves, @layout)
+  live usual = actors(shelves, moves, @layout)
+  live placed = if beat is some(current) { direct(@usual, current, @layout) } else { @usual }
 
   task follow_window {
     loop {
@@ -24,7 +28,11 @@ pub view Stage(shelves: Shelves, moves: List<Id>) {
     <svg viewBox="0 0 {@layout.width} {@layout.height()}" role="group" aria-label="The cupboard">
       <Scenery layout={@layout}/>
       for actor in @placed { <Resident actor={actor} shelves={shelves}/> }
+      if beat is some(current) { <Effects beat={current} placed={@placed}/> }
     </svg>
+    if beat is some(current) {
+      <Bubble key={current.scene} beat={current} placed={@placed} layout={@layout}/>
+    }
   </div>
 }
 
@@ -33,13 +41,19 @@ view Resident(actor: Actor, shelves: Shelves) {
 
   <g
     class="resident"
+    class.in-shadow={actor.is_in_shadow}
     style.translate="{actor.at.x}px {actor.at.y}px"
     style.--offbeat="{-730 * actor.id}ms"
   >
     <g class="figure {actor.mood.name}">
       match piece.kind {
         :tub => <Tub piece={piece} mood={actor.mood}/>
-        :lid => <Lid piece={piece} mood={actor.mood} is_seated={actor.is_seated}/>
+        :lid => <Lid
+          piece={piece}
+          mood={actor.mood}
+          is_seated={actor.is_seated}
+          has_suitcase={actor.has_suitcase}
+        />
       }
     </g>
     <NameTag actor={actor} shelves={shelves}/>

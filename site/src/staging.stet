@@ -18,7 +18,14 @@ pub fn Layout.height(self) -> F64 { shelf_y(@tub_shelves) + 28.0 }
 
 pub data Point { x: F64, y: F64 }
 
-pub data Actor { key id: Id, at: Point, mood: Mood, is_seated: Bool = false }
+pub data Actor {
+  key id: Id,
+  at: Point,
+  mood: Mood,
+  is_seated: Bool = false,
+  has_suitcase: Bool = false,
+  is_in_shadow: Bool = false,
+}
 
 // The tubs come first, so that lids are drawn over them. `moves` has the newcomers in order.
 pub fn actors(shelves: Shelves, moves: [Id], layout: Layout) -> List<Actor> {
@@ -69,7 +76,7 @@ fn seated(shelves: Shelves, lid: Id, tub: Actor) -> Point {
   Point { x: tub.at.x, y: tub.at.y - rim_height(shelves.piece(tub.id)) - 5.0 - 0.65 * overhang }
 }
 
-fn standing(shelves: Shelves, lid: Id, feet: Point) -> Point {
+pub fn standing(shelves: Shelves, lid: Id, feet: Point) -> Point {
   Point { x: feet.x, y: feet.y - 1.22 * radius(shelves.piece(lid).size) }
 }
 

@@ -1,0 +1,57 @@
+// The speech bubbles, and the hearts that rise or break.
+import ./dialogue { line_of }
+import ./faces { heart_path }
+import ./figures { radius }
+import ./staging { Actor, Layout, Point, actor_of, shelf_y }
+import ./story { Beat }
+
+pub view Effects(beat: Beat, placed: List<Actor>) {
+  match beat.scene {
+    :pairs(lid, _, _) => <RisingHearts at={actor_of(placed, lid).at}/>
+    :trades_up(tub, lid, _) | :walks_out(lid, tub, _) => {
+      (base, other) = (actor_of(placed, tub).at, actor_of(placed, lid).at)
+      <BrokenHeart
+        at={Point { x: base.x + (other.x - base.x).clamp(-55.0, 55.0), y: base.y - 85.0 }}
+      />
+    }
+    else => {}
+  }
+}
+
+view RisingHearts(at: Point) {
+  <g class="effect" transform="translate({at.x} {at.y})">
+    for ray in -3..=3 {
+      <g transform="rotate({ray * 28})"><path class="rising" d={heart_path}/></g>
+    }
+  </g>
+}
+
+view BrokenHeart(at: Point) {
+  <g class="effect" transform="translate({at.x} {at.y}) scale(3)">
+    <path class="half left" d="M0 7C-12 -1 -6 -10 0 -4L-1.5 -1L1.5 1.5L-1 4Z"/>
+    <path class="half right" d="M0 7C12 -1 6 -10 0 -4L-1.5 -1L1.5 1.5L-1 4Z"/>
+  </g>
+}
+
+// A bubble is HTML, so that its words wrap, and keep their size on a phone.
+pub view Bubble(beat: Beat, placed: List<Actor>, layout: Layout) {
+  line = line_of(beat)
+  piece = beat.shelves.piece(line.speaker)
+  at = actor_of(placed, line.speaker).at
+  is_below = at.y < shelf_y(0)
+  headroom = match piece.kind {
+    :lid => radius(piece.size) + 8.0
+    :tub => 112.0
+  }
+
+  y = if is_below { shelf_y(0) + 28.0 } else { at.y - headroom }
+
+  <div
+    class="speech"
+    class.below={is_below}
+    style.--across="{100.0 * at.x / layout.width}%"
+    style.top="{100.0 * y / layout.height()}%"
+  >
+    <p class="bubble"><span class="sr-only">"{piece.name}: "</span>{line.words}</p>
+  </div>
+}

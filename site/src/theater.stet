@@ -1,0 +1,37 @@
+// Plays an episode a beat at a time. The game has already settled by then, so nothing here can
+// change how it comes out.
+import ./dialogue { line_of }
+import ./game { Turn }
+import ./story { Beat, beats_of }
+
+var beats: List<Beat> = []
+var position = 0
+pub var episode = 0
+pub var is_paused = false
+
+// This is none between episodes.
+pub live beat: Beat? = @beats.get(@position)
+
+pub fn show(turn: Turn, number: Int) {
+  @beats = beats_of(turn)
+  @position = 0
+  @episode = number
+  @is_paused = false
+}
+
+pub fn next_beat() { @position += 1 }
+
+pub fn stop() { @beats.clear() }
+
+pub fn toggle_pause() { @is_paused = not @is_paused }
+
+task advance {
+  run while @beat is not none and not @is_paused
+  restart on @beat
+
+  current = @beat else return
+  await sleep(reading_time(current))
+  next_beat()
+}
+
+fn reading_time(current: Beat) -> Duration { 1100ms + 30ms * line_of(current).words.char_count() }
