@@ -17,7 +17,9 @@ h1 { color: var(--ink); font-size: 2.2rem; line-height: 1.2; white-space: nowrap
 h1 em { display: inline-block; color: var(--rose); rotate: -5deg; translate: 3px -3px }
 hgroup p { margin: 0; font: italic 1.05rem var(--font-heading) }
 
-.dresser { grid-area: dresser; border-radius: 18px; background: var(--paint); box-shadow: 0 5px 0 var(--paint-shade), 0 14px 28px #6b431f44 }
+aside { grid-area: aside; display: flex; flex-direction: column; gap: 12px; outline: none }
+
+.dresser { align-self: start; grid-area: dresser; border-radius: 18px; background: var(--paint); box-shadow: 0 5px 0 var(--paint-shade), 0 14px 28px #6b431f44 }
 
 @media (width < 1100px) {
   hgroup p { display: none }

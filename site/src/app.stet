@@ -1,10 +1,10 @@
 import widgets/tooltips
 import ./drawer { Drawer }
+import ./profile { Profile }
 import ./prompt { Prompt }
 import ./scoreboard { Scoreboard }
 import ./session
 import ./stage { Stage }
-import ./theater
 
 view Page() {
   <div class="kitchen light">
@@ -17,10 +17,13 @@ view Page() {
       </header>
       <Scoreboard/>
       <div class="dresser">
-        <Stage shelves={session.shelves} moves={session.game.moves()} beat={theater.beat}/>
+        <Stage/>
         <Prompt/>
         <Drawer/>
       </div>
+      <aside tabindex="-1">
+        if session.selected is some(id) { <Profile id={id}/> }
+      </aside>
     </main>
     <tooltips.Tooltips/>
   </div>

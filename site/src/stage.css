@@ -7,6 +7,9 @@
 
 svg { display: block; width: 100%; height: auto; border-radius: 8px; box-shadow: 0 0 0 3px var(--paint-shade); user-select: none }
 
+.resident { cursor: pointer; outline: none }
+.resident:is([aria-pressed="true"], :hover) .name-tag rect { stroke: #ffcb3d; stroke-width: 3 }
+.resident:focus-visible .name-tag rect { stroke: #ff5c8a; stroke-width: 5 }
 .in-shadow { filter: brightness(0.45) saturate(0.6) }
 
 .name-tag rect { fill: var(--tag); stroke: var(--tag-edge) }

@@ -4,18 +4,23 @@ import ./effects { Bubble, Effects }
 import ./figures { Lid, Tub, radius }
 import ./pieces { Id }
 import ./scenery { Scenery }
+import ./session
 import ./shelves { Shelves }
 import ./staging { Actor, Layout, actors }
-import ./story { Beat }
+import ./theater
 
 fn layout_for_window() -> Layout {
   if Window.size().0 < 640 { :tall } else { :wide }
 }
 
-pub view Stage(shelves: Shelves, moves: List<Id>, beat: Beat?) {
+pub view Stage() {
   var layout = layout_for_window()
-  live usual = actors(shelves, moves, @layout)
-  live placed = if beat is some(current) { direct(@usual, current, @layout) } else { @usual }
+  live usual = actors(session.shelves, session.game.moves(), @layout)
+  live placed = if theater.beat is some(current) {
+    direct(@usual, current, @layout)
+  } else {
+    @usual
+  }
 
   task follow_window {
     loop {
@@ -27,10 +32,10 @@ pub view Stage(shelves: Shelves, moves: List<Id>, beat: Beat?) {
   <div class="cupboard">
     <svg viewBox="0 0 {@layout.width} {@layout.height()}" role="group" aria-label="The cupboard">
       <Scenery layout={@layout}/>
-      for actor in @placed { <Resident actor={actor} shelves={shelves}/> }
-      if beat is some(current) { <Effects beat={current} placed={@placed}/> }
+      for actor in @placed { <Resident actor={actor} shelves={session.shelves}/> }
+      if theater.beat is some(current) { <Effects beat={current} placed={@placed}/> }
     </svg>
-    if beat is some(current) {
+    if theater.beat is some(current) {
       <Bubble key={current.scene} beat={current} placed={@placed} layout={@layout}/>
     }
   </div>
@@ -41,6 +46,13 @@ view Resident(actor: Actor, shelves: Shelves) {
 
   <g
     class="resident"
+    role="button"
+    tabindex="0"
+    aria-label={label(shelves, actor.id)}
+    aria-pressed={session.selected == actor.id}
+    on.click={session.select(actor.id)}
+    on.keydown.enter={session.select(actor.id)}
+    on.keydown.space.prevent={session.select(actor.id)}
     class.in-shadow={actor.is_in_shadow}
     style.translate="{actor.at.x}px {actor.at.y}px"
     style.--offbeat="{-730 * actor.id}ms"
@@ -58,6 +70,13 @@ view Resident(actor: Actor, shelves: Shelves) {
     </g>
     <NameTag actor={actor} shelves={shelves}/>
   </g>
+}
+
+fn label(shelves: Shelves, id: Id) -> Text {
+  owner = shelves.owners[id] else panic("that piece isn't in the cupboard")
+  who = "{shelves.name(id)} ({session.name_of(owner)}), a {shelves.piece(id).description()}"
+  partner = shelves.partners[id] else return "{who}, single"
+  "{who}, with {shelves.name(partner)} for {shelves.hearts_of(id).with_noun("heart", "hearts")}"
 }
 
 // A tag is stuck to the edge of the shelf, except that a seated lid has its own overhead.
