@@ -4,6 +4,7 @@ import ./profile { Profile }
 import ./prompt { Prompt }
 import ./scoreboard { Scoreboard }
 import ./session
+import ./settings { Switches }
 import ./stage { Stage }
 
 view Page() {
@@ -23,6 +24,7 @@ view Page() {
       </div>
       <aside tabindex="-1">
         if session.selected is some(id) { <Profile id={id}/> }
+        <Switches/>
       </aside>
     </main>
     <tooltips.Tooltips/>

@@ -75,10 +75,8 @@ pub view Lid(piece: Piece, mood: Mood, is_seated: Bool = false, has_suitcase: Bo
 pub view Portrait(piece: Piece, mood: Mood = :hopeful) {
   <svg class="portrait" viewBox="-70 -70 140 142" aria-hidden="true">
     match piece.kind {
-      :lid => <g transform="translate(0 {68.0 - 60.0 * scale(piece)})">
-        <Lid piece={piece} mood={mood}/>
-      </g>
-      :tub => <g transform="translate(0 68)"><Tub piece={piece} mood={mood}/></g>
+      :lid => <Lid piece={piece} mood={mood}/>
+      :tub => <g transform="translate(0 {54.0 * scale(piece)})"><Tub piece={piece} mood={mood}/></g>
     }
   </svg>
 }

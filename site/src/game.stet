@@ -9,6 +9,13 @@ pub data Turn { player: Player, newcomer: Id, chain: List<Link>, before: Shelves
 
 pub fn Turn.breakups(self) -> Int { @chain.count(link => link.jilted is not none) }
 
+// The newcomer is in, and nobody has proposed yet.
+pub fn Turn.on_arrival(self) -> Shelves {
+  var shelves = @before
+  shelves.owners[@newcomer] = @player
+  shelves
+}
+
 // The piece that the chain ends on, if that finds nobody.
 pub fn Turn.loner(self) -> Id? {
   last = @chain.last() else return @newcomer

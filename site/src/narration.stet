@@ -45,6 +45,13 @@ pub fn synopsis(turn: Turn) -> List<Text> {
   sentences
 }
 
+pub fn damage(turn: Turn) -> Text {
+  count = turn.breakups()
+  breakups = if count == 0 { "No breakups" } else { count.with_noun("breakup", "breakups") }
+  loner = turn.loner() else return "{breakups}, and a happy ending."
+  "{breakups}, and {turn.after.name(loner)} is left single."
+}
+
 pub fn signed(change: Int) -> Text {
   if change < 0 { "−{-change}" } else { "+{change}" }
 }

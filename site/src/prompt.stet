@@ -1,19 +1,18 @@
 // The strip between the cupboard and the drawer, which says what's going on and what to do next.
 import icons { Icon }
-import ./game { turn_count }
-import ./narration { caption_of }
+import ./game { Turn, turn_count }
+import ./narration { caption_of, damage, signed }
 import ./session
+import ./shelves { Player }
 import ./theater
 
 pub view Prompt() {
   <div class="prompt" tabindex="-1">
     <div><small>{heading()}</small><p role="status">{message()}</p></div>
     if session.phase == :watching { <EpisodeControls/> }
-    if session.phase == :choosing
-        and session.selected is some(id)
-        and not session.shelves.holds(id) {
+    if session.plan is some(turn) {
       <button class="primary" on.click={session.introduce_selected()}>
-        "Introduce {session.shelves.name(id)}"
+        "Introduce {turn.after.name(turn.newcomer)}"
       </button>
     }
   </div>
@@ -45,12 +44,19 @@ fn heading() -> Text {
 fn message() -> Text {
   mover = session.name_of(session.game.player_to_move())
   match session.phase {
+    :choosing if session.spoiler is some(turn) => "{damage(turn)} {gains(turn)}."
+    :choosing if session.plan is some(turn) =>
+      "Will {turn.after.name(turn.newcomer)} find love? The lists have all the clues."
     :choosing if session.rival is none => "{mover}, pick a newcomer from the drawer."
     :choosing => "Your turn. Pick a newcomer from the drawer."
     :watching => theater.beat.map(caption_of) else ""
     :rummaging => "{mover} is rummaging for someone to break up your household…"
     :over => verdict()
   }
+}
+
+fn gains(turn: Turn) -> Text {
+  Player.all.map(player => "{session.name_of(player)} {signed(turn.gain(player))}").join(", ")
 }
 
 fn verdict() -> Text {

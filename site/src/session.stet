@@ -1,9 +1,10 @@
 // The game that's being played, and everything that changes it.
 import router
 import ./deal { DealNumber, deal, deal_count }
-import ./game { Game }
+import ./game { Game, Turn }
 import ./pieces { Id }
 import ./rival { Rival }
+import ./settings
 import ./shelves { Player }
 import ./theater
 
@@ -30,6 +31,15 @@ pub live phase: Phase = if theater.beat is not none {
   :choosing
 }
 
+// The turn that the player is thinking of taking.
+pub live plan: Turn? = if @phase == :choosing and @selected is some(id) {
+  @game.foresee(id)
+} else {
+  none
+}
+
+pub live spoiler: Turn? = if settings.shows_spoilers { @plan } else { none }
+
 // The piece that the rival has its hand on.
 pub live considered = if @phase == :rummaging { @touched } else { none }
 
@@ -48,7 +58,7 @@ pub fn name_of(player: Player) -> Text {
 pub fn select(id: Id?) { @selected = id }
 
 pub fn introduce_selected() {
-  if @phase == :choosing and @selected is some(newcomer) { play(newcomer) }
+  if @plan is some(turn) { play(turn.newcomer) }
 }
 
 fn play(newcomer: Id) {

@@ -1,11 +1,13 @@
 // The cupboard, with everyone in it.
 import ./directing { direct }
 import ./effects { Bubble, Effects }
+import ./faces { Mood }
 import ./figures { Lid, Tub, radius }
 import ./pieces { Id }
 import ./scenery { Scenery }
 import ./session
 import ./shelves { Shelves }
+import ./spoilers { Arrows }
 import ./staging { Actor, Layout, actors }
 import ./theater
 
@@ -15,7 +17,10 @@ fn layout_for_window() -> Layout {
 
 pub view Stage() {
   var layout = layout_for_window()
-  live usual = actors(session.shelves, session.game.moves(), @layout)
+  live shelves = session.plan?.on_arrival() else session.shelves
+  live arrivals = session.game.moves()
+    + if session.plan is some(turn) { [turn.newcomer] } else { [] }
+  live usual = actors(@shelves, @arrivals, @layout)
   live placed = if theater.beat is some(current) {
     direct(@usual, current, @layout)
   } else {
@@ -32,8 +37,13 @@ pub view Stage() {
   <div class="cupboard">
     <svg viewBox="0 0 {@layout.width} {@layout.height()}" role="group" aria-label="The cupboard">
       <Scenery layout={@layout}/>
-      for actor in @placed { <Resident actor={actor} shelves={session.shelves}/> }
+      for actor in @placed { <Resident actor={actor} shelves={@shelves}/> }
       if theater.beat is some(current) { <Effects beat={current} placed={@placed}/> }
+      if session.spoiler is some(turn) {
+        <Arrows key={turn.newcomer} turn={turn} placed={@placed}/>
+      }
+      // The tags come last, so that nothing hides them.
+      for actor in @placed { <NameTag actor={actor} shelves={@shelves}/> }
     </svg>
     if theater.beat is some(current) {
       <Bubble key={current.scene} beat={current} placed={@placed} layout={@layout}/>
@@ -42,6 +52,8 @@ pub view Stage() {
 }
 
 view Resident(actor: Actor, shelves: Shelves) {
+  is_planned = session.plan?.newcomer == actor.id
+  mood = if is_planned { Mood.hopeful } else { actor.mood }
   piece = shelves.piece(actor.id)
 
   <g
@@ -53,22 +65,22 @@ view Resident(actor: Actor, shelves: Shelves) {
     on.click={session.select(actor.id)}
     on.keydown.enter={session.select(actor.id)}
     on.keydown.space.prevent={session.select(actor.id)}
+    class.only-planned={is_planned}
     class.in-shadow={actor.is_in_shadow}
     style.translate="{actor.at.x}px {actor.at.y}px"
     style.--offbeat="{-730 * actor.id}ms"
   >
-    <g class="figure {actor.mood.name}">
+    <g class="figure {mood.name}">
       match piece.kind {
-        :tub => <Tub piece={piece} mood={actor.mood}/>
+        :tub => <Tub piece={piece} mood={mood}/>
         :lid => <Lid
           piece={piece}
-          mood={actor.mood}
+          mood={mood}
           is_seated={actor.is_seated}
           has_suitcase={actor.has_suitcase}
         />
       }
     </g>
-    <NameTag actor={actor} shelves={shelves}/>
   </g>
 }
 
@@ -83,15 +95,24 @@ fn label(shelves: Shelves, id: Id) -> Text {
 view NameTag(actor: Actor, shelves: Shelves) {
   piece = shelves.piece(actor.id)
   owner = shelves.owners[actor.id] else return
-  width = 44.0 + 8.5 * F64(piece.name.size)
+  now = shelves.hearts_of(actor.id)
+  later = session.spoiler?.after.hearts_of(actor.id) else now
+  hearts = if later == now { "♥{now}" } else { "♥{now}→{later}" }
+  width = 20.0 + 8.5 * F64(piece.name.size) + 12.0 * F64(hearts.char_count())
   y = match piece.kind {
     :tub => 16.0
     :lid if actor.is_seated => -0.62 * radius(piece.size) - 9.0
     :lid => 1.22 * radius(piece.size) + 16.0
   }
 
-  <g class="name-tag {owner.name}" style.translate="0 {y}px">
+  <g
+    class="name-tag {owner.name}"
+    class.in-shadow={actor.is_in_shadow}
+    class.selected={session.selected == actor.id}
+    style.translate="{actor.at.x}px {actor.at.y + y}px"
+    on.click={session.select(actor.id)}
+  >
     <rect x={-width / 2.0} y="-10.5" width={width} height="21" rx="4"/>
-    <text y="5">"{piece.name} "<tspan>"♥{shelves.hearts_of(actor.id)}"</tspan></text>
+    <text y="5">"{piece.name} "<tspan>{hearts}</tspan></text>
   </g>
 }

@@ -20,8 +20,7 @@ pub data Beat { scene: Scene, shelves: Shelves }
 type Story { shelves: Shelves, beats: List<Beat> = [] }
 
 pub fn beats_of(turn: Turn) -> List<Beat> {
-  var story = Story { shelves: turn.before }
-  story.shelves.owners[turn.newcomer] = turn.player
+  var story = Story { shelves: turn.on_arrival() }
   story.show(:arrives(turn.newcomer))
 
   var seeker = turn.newcomer, ex: Id? = none

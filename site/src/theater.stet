@@ -2,6 +2,7 @@
 // change how it comes out.
 import ./dialogue { line_of }
 import ./game { Turn }
+import ./settings
 import ./story { Beat, beats_of }
 
 var beats: List<Beat> = []
@@ -30,7 +31,7 @@ task advance {
   restart on @beat
 
   current = @beat else return
-  await sleep(reading_time(current))
+  await sleep(if settings.is_brisk { reading_time(current) / 2 } else { reading_time(current) })
   next_beat()
 }
 

@@ -1,0 +1,36 @@
+import test_tabs { css }
+import ./playing { open_first_cupboard, scores, status }
+
+with test_tabs
+
+test "a spoiler gives the end of the chain, and changes nothing" {
+  tab = open_first_cupboard()
+  tab.click("Jarvis")
+  expect status(tab) == "2 breakups, and Stew is left single. You +5, Kevin −3."
+  expect tab.texts(css(".name-tag")).filter(it => it.contains("→")).sorted()
+    == ["Boris ♥4→1", "Jarvis ♥0→5", "Rita ♥2→5", "Stew ♥4→0", "Topher ♥1→2"]
+  expect tab.count(css(".arrow")) == 2 and scores(tab) == ["♥14", "♥14"]
+  tab.click("Close the profile")
+  expect tab.count(css(".arrow")) == 0 and tab.count(css(".resident")) == 8
+}
+
+test "an arrow goes from the lid that would move to the tub that would take it" {
+  tab = open_first_cupboard()
+  tab.click("Ada")
+  path = tab.attribute(css(".arrow"), "d") else ""
+  numbers = path.replace("M", "").replace("Q", "").split(' ').list().filter_map(it => it.to_float())
+  [start_x, start_y, _, _, end_x, end_y] = numbers else panic("that isn't a curve")
+
+  // Ada is alone on the top shelf, and Fern is the left of two on the bottom one.
+  expect (start_x - 420.0).hypot(start_y - 113.0) < 40.0
+  expect (end_x - 300.0).hypot(end_y - 460.0) < 40.0
+}
+
+test "with spoilers off, nothing is given away, even after a reload" {
+  tab = open_first_cupboard()
+  tab.click("Spoilers")
+  tab.reload()
+  tab.click("Jarvis")
+  expect status(tab) == "Will Jarvis find love? The lists have all the clues."
+  expect tab.count(css(".arrow")) == 0 and not tab.has_text(css(".cupboard"), "→")
+}
