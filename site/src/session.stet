@@ -31,6 +31,10 @@ pub live phase: Phase = if theater.beat is not none {
   :choosing
 }
 
+// The latest turn is left out during its first showing, so as not to give away the ending.
+pub live aired: List<Turn> =
+  @game.turns[..@game.turns.size - if theater.is_premiere { 1 } else { 0 }]
+
 // The turn that the player is thinking of taking.
 pub live plan: Turn? = if @phase == :choosing and @selected is some(id) {
   @game.foresee(id)
@@ -64,12 +68,12 @@ pub fn introduce_selected() {
 fn play(newcomer: Id) {
   if not @game.play(newcomer) { return }
   @selected = none
-  watch(@game.turns.size)
+  theater.show(@game.turns[@game.turns.size - 1], @game.turns.size)
 }
 
 // Episodes are numbered from 1.
-pub fn watch(episode: Int) {
-  if @game.turns.get(episode - 1) is some(turn) { theater.show(turn, episode) }
+pub fn rewatch(episode: Int) {
+  if @game.turns.get(episode - 1) is some(turn) { theater.show(turn, episode, is_repeat: true) }
 }
 
 task take_rivals_turn {

@@ -7,16 +7,19 @@ import ./story { Beat, beats_of }
 
 var beats: List<Beat> = []
 var position = 0
+var is_rerun = false
 pub var episode = 0
 pub var is_paused = false
 
 // This is none between episodes.
 pub live beat: Beat? = @beats.get(@position)
+pub live is_premiere = @beat is not none and not @is_rerun
 
-pub fn show(turn: Turn, number: Int) {
+pub fn show(turn: Turn, number: Int, is_repeat: Bool = false) {
   @beats = beats_of(turn)
   @position = 0
   @episode = number
+  @is_rerun = is_repeat
   @is_paused = false
 }
 

@@ -1,0 +1,82 @@
+// How to play: a short version for the first screen, and the whole of it in a dialog.
+import widgets/dialog
+import ./figures { Portrait }
+import ./pieces { Color, Piece, PieceSize, Shape, Taste }
+
+pub view Welcome() {
+  <section class="panel">
+    <h2>"Nothing here quite fits."</h2>
+    <p>"Every lid and tub has settled for someone, and keeps a list of who would be better."</p>
+    <ol>
+      <li>
+        <b>"Add a piece from the drawer."</b>
+        " It joins your household, and wears a tag like your scorecard."
+      </li>
+      <li>
+        <b>"Watch the fallout."</b>
+        " Lids propose, tubs trade up, and whoever is dumped goes looking."
+      </li>
+      <li>
+        <b>"End with more hearts."</b>
+        " After five turns each, your paired pieces score up to ♥7 for a good fit. Singles score nothing."
+      </li>
+    </ol>
+    <p class="muted">
+      "Choose anyone in the cupboard to read their list. There are no secrets here."
+    </p>
+  </section>
+}
+
+pub view Rules(on.close) {
+  <dialog.Dialog aria-label="House rules" on.close={on.close()}>
+    <h2 tabindex="-1" autofocus>"House rules"</h2>
+    <p>
+      <b>"Turns. "</b>
+      "Each household starts with four pieces, and adds five more from the drawer, one at a time. At the end, each of your paired pieces scores the hearts that it has for its partner, whoever owns that."
+    </p>
+    <p>
+      <b>"Hearts. "</b>
+      "Everyone wants a partner of their own size, shape and color, but has their own order of priorities, worth 4, 2 and 1. Here's how a medium round red lid feels if it puts shape first, and color second:"
+    </p>
+    <Example/>
+    <p>
+      <b>"Lists. "</b>
+      "More hearts means higher on the list. A tie goes to the nearer size, and then to the name that's first in the alphabet. Two pieces with nothing in common never pair."
+    </p>
+    <p>
+      <b>"Chains. "</b>
+      "A single lid proposes down its list, and a tub says yes to anyone who beats its current lid. When a tub is free, it gets the best of the lids that would rather be with it. Whoever is left behind goes next, until no lid and tub would both like to swap."
+    </p>
+    <footer><button class="primary" on.click={on.close()}>"Back to the cupboard"</button></footer>
+  </dialog.Dialog>
+}
+
+const example_lid = Piece {
+  name: "",
+  kind: :lid,
+  size: :medium,
+  shape: :round,
+  color: :red,
+  taste: Taste { first: :shape, second: :color },
+}
+
+const example_tubs: List<(PieceSize, Shape, Color)> = [
+  (:large, :round, :red), (:medium, :round, :blue), (:small, :square, :red),
+  (:medium, :triangular, :yellow),
+]
+
+view Example() {
+  <div class="example">
+    <figure><Portrait piece={example_lid} mood={:smitten}/></figure>
+    for at, (size, shape, color) in example_tubs key at {
+      tub = Piece { ..example_lid, kind: :tub, size, shape, color }
+      shared = example_lid.taste.in_order().filter(feature => example_lid.shares(feature, tub))
+      <figure>
+        <Portrait piece={tub}/>
+        <figcaption>
+          <b>"♥{example_lid.hearts_for(tub)} "</b>{shared.map(it => it.name).join(" + ")}
+        </figcaption>
+      </figure>
+    }
+  </div>
+}
