@@ -1,7 +1,6 @@
-import icons { Icon }
 import widgets/tooltips
 import ./drawer { Drawer }
-import ./guide { Rules, Welcome }
+import ./guide { Welcome }
 import ./profile { Profile }
 import ./prompt { Prompt }
 import ./recap { Recap }
@@ -9,10 +8,9 @@ import ./scoreboard { Scoreboard }
 import ./session
 import ./settings { Switches }
 import ./stage { Stage }
+import ./toolbar { Toolbar }
 
 view Page() {
-  var shows_rules = false
-
   <div class="kitchen light">
     <main>
       <header>
@@ -20,11 +18,7 @@ view Page() {
           <h1>"The Lids Are " <em>"Leaving"</em></h1>
           <p>"A dish soap opera in ten episodes"</p>
         </hgroup>
-        <div class="row">
-          <button aria-label="Rules" on.click={@shows_rules = true}>
-            <Icon name={icons.book_heart}/><span class="wide-only">"Rules"</span>
-          </button>
-        </div>
+        <Toolbar/>
       </header>
       <Scoreboard/>
       <div class="dresser" id="dresser">
@@ -43,7 +37,7 @@ view Page() {
         <Switches/>
       </aside>
     </main>
-    if @shows_rules { <Rules on.close={@shows_rules = false}/> }
+
     <tooltips.Tooltips/>
   </div>
 }

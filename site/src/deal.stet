@@ -6,7 +6,7 @@ import ./shelves { Player }
 
 pub const deal_count = 9999
 
-pub type DealNumber = Int where 1 <= it <= deal_count
+pub type DealNumber = Int where 1 <= it <= deal_count, "Choose a number from 1 to 9999."
 
 const names: List<Text> = [
   "Ada", "Boris", "Clyde", "Dot", "Edna", "Fern", "Gus", "Hugo", "Ingrid", "Jarvis",

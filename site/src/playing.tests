@@ -25,3 +25,10 @@ pub fn scores(tab: BrowserTab) -> List<Text> { tab.texts(css(".score")) }
 pub fn status(tab: BrowserTab) -> Text { tab.texts(css(".prompt p")).join("") }
 
 pub fn drawer(tab: BrowserTab) -> List<Text> { tab.texts(css(".spare")) }
+
+pub fn start_game(tab: BrowserTab, opponent: Str, cupboard: Str) {
+  tab.click("New game")
+  tab.click(opponent)
+  tab.type("Cupboard number", cupboard)
+  tab.click("Open the cupboard")
+}

@@ -1,4 +1,5 @@
 // How the page picks its newcomer.
+import json { Json }
 import ./cupboard { Cupboard, Link, is_settled }
 import ./game { Game, turn_count }
 import ./pieces { Id }
@@ -10,6 +11,8 @@ pub table Rival | title: Str     | turns_ahead: Int | is_only_spiteful: Bool {
   marge         | "Aunt Marge"   | 2                | false
   landlady      | "The Landlady" | 4                | false
 }
+
+pub Rival is Json
 
 // What the rival thinks of one piece in the drawer. `breakups` counts only those that involve the
 // other player's household.

@@ -1,18 +1,20 @@
 // The game that's being played, and everything that changes it.
 import router
-import ./deal { DealNumber, deal, deal_count }
-import ./game { Game, Turn }
+import ./deal { DealNumber, deal }
+import ./game { Game, Turn, replay }
 import ./pieces { Id }
 import ./rival { Rival }
+import ./saving { SavedGame }
 import ./settings
 import ./shelves { Player }
 import ./theater
 
 const rummage_time = 110ms
 
-pub var deal_number = linked_deal() else random_deal()
-pub var rival: Rival? = :kevin
-pub var game = Game(deal(@deal_number))
+var resumed = saving.load()
+pub var deal_number = @resumed.deal_number
+pub var rival = @resumed.rival
+pub var game = replay(deal(@deal_number), @resumed.moves)
 pub var selected: Id? = none
 var touched: Id? = none
 
@@ -47,10 +49,6 @@ pub live spoiler: Turn? = if settings.shows_spoilers { @plan } else { none }
 // The piece that the rival has its hand on.
 pub live considered = if @phase == :rummaging { @touched } else { none }
 
-fn linked_deal() -> DealNumber? { DealNumber.of(try router.query("deal")?.to_int()) }
-
-pub fn random_deal() -> DealNumber { 1 + Random.below(deal_count) }
-
 pub fn name_of(player: Player) -> Text {
   match (@rival, player) {
     (some(_), :first) => "You"
@@ -67,8 +65,32 @@ pub fn introduce_selected() {
 
 fn play(newcomer: Id) {
   if not @game.play(newcomer) { return }
-  @selected = none
+  after_change()
   theater.show(@game.turns[@game.turns.size - 1], @game.turns.size)
+}
+
+pub fn start(number: DealNumber, opponent: Rival?) {
+  @deal_number = number
+  @rival = opponent
+  @game = Game(deal(number))
+  after_change()
+
+  // Otherwise a reload would go back to the cupboard that was linked to.
+  if router.query("deal") is not none { router.replace("?deal={number}") }
+}
+
+// Goes back to the last choice that a person made.
+pub fn undo() {
+  if @game.turns.is_empty() { return }
+  count = if @rival is not none and @game.player_to_move() == :first { 2 } else { 1 }
+  @game = replay(deal(@deal_number), @game.moves()[..@game.turns.size - count])
+  after_change()
+}
+
+fn after_change() {
+  theater.stop()
+  @selected = none
+  saving.save(SavedGame { deal_number: @deal_number, rival: @rival, moves: @game.moves() })
 }
 
 // Episodes are numbered from 1.

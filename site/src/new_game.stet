@@ -1,0 +1,67 @@
+// The dialog in which to choose an opponent and a cupboard.
+import widgets/dialog
+import ./deal { DealNumber }
+import ./rival { Rival }
+import ./saving { random_deal }
+import ./session
+
+table blurb(rival: Rival) -> Str {
+  :kevin    => "Your roommate. He doesn't plan ahead. He just wants you to be unhappy."
+  :marge    => "Only visiting. She looks after her own, and expects your best reply."
+  :landlady => "She has seen it all before, and thinks four turns ahead."
+}
+
+pub view NewGame(on.close) {
+  var rival = session.rival
+  var number: DealNumber? = random_deal()
+
+  fn start() {
+    chosen = @number else return
+    session.start(chosen, @rival)
+    on.close()
+  }
+
+  <dialog.Dialog aria-label="Choose a game" on.close={on.close()}>
+    <form on.submit={start()}>
+      <h2>"Who shares your kitchen?"</h2>
+      for choice in Rival.all {
+        <Opponent
+          title={choice.title}
+          about={blurb(choice)}
+          is_chosen={@rival == choice}
+          on.choose={@rival = choice}
+        />
+      }
+      <Opponent
+        title="A friend"
+        about="For now. You take turns on this screen."
+        is_chosen={@rival is none}
+        on.choose={@rival = none}
+      />
+      <label>
+        "Cupboard number"
+        <input aria-label="Cupboard number" inputmode="numeric" required value={edit @number}/>
+        <small>
+          "The same number always deals the same pieces. This game's is {session.deal_number}."
+        </small>
+      </label>
+      <footer>
+        <button type="button" on.click={on.close()}>"Cancel"</button>
+        <button class="primary">"Open the cupboard"</button>
+      </footer>
+    </form>
+  </dialog.Dialog>
+}
+
+view Opponent(title: Str, about: Str, is_chosen: Bool, on.choose) {
+  <label class="opponent">
+    <input
+      type="radio"
+      name="opponent"
+      aria-label={title}
+      checked={is_chosen}
+      on.change={on.choose()}
+    />
+    <span><b>{title}</b><small>{about}</small></span>
+  </label>
+}
