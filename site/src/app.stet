@@ -1,5 +1,7 @@
+import widgets/toasts
 import widgets/tooltips
 import ./drawer { Drawer }
+import ./finale { Finale }
 import ./guide { Welcome }
 import ./profile { Profile }
 import ./prompt { Prompt }
@@ -27,6 +29,7 @@ view Page() {
         <Drawer/>
       </div>
       <aside tabindex="-1">
+        if session.phase == :over and session.selected is none { <Finale/> }
         if session.selected is some(id) {
           <Profile id={id}/>
         } else if session.aired.is_empty() {
@@ -38,6 +41,7 @@ view Page() {
       </aside>
     </main>
 
+    <toasts.ToastList/>
     <tooltips.Tooltips/>
   </div>
 }

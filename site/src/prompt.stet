@@ -5,11 +5,15 @@ import ./narration { caption_of, damage, signed }
 import ./session
 import ./shelves { Player }
 import ./theater
+import ./toolbar { offer_new_game }
 
 pub view Prompt() {
   <div class="prompt" tabindex="-1">
     <div><small>{heading()}</small><p role="status">{message()}</p></div>
     if session.phase == :watching { <EpisodeControls/> }
+    if session.phase == :over {
+      <button class="primary" on.click={offer_new_game()}>"Play again"</button>
+    }
     if session.plan is some(turn) {
       <button class="primary" on.click={session.introduce_selected()}>
         "Introduce {turn.after.name(turn.newcomer)}"
@@ -62,6 +66,6 @@ fn gains(turn: Turn) -> Text {
 fn verdict() -> Text {
   shelves = session.shelves
   winner = session.game.leader() else return "It's a draw, at {shelves.score(:first)} hearts each."
-  wins = if session.rival is not none and winner == :first { "win" } else { "wins" }
+  wins = if session.is_you(winner) { "win" } else { "wins" }
   "{session.name_of(winner)} {wins}, by {shelves.score(winner)} hearts to {shelves.score(winner.other())}."
 }

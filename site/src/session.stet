@@ -49,6 +49,8 @@ pub live spoiler: Turn? = if settings.shows_spoilers { @plan } else { none }
 // The piece that the rival has its hand on.
 pub live considered = if @phase == :rummaging { @touched } else { none }
 
+pub fn is_you(player: Player) -> Bool { @rival is not none and player == :first }
+
 pub fn name_of(player: Player) -> Text {
   match (@rival, player) {
     (some(_), :first) => "You"

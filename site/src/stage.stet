@@ -3,6 +3,7 @@ import ./directing { direct }
 import ./effects { Bubble, Effects }
 import ./faces { Mood }
 import ./figures { Lid, Tub, radius }
+import ./finale { Confetti }
 import ./pieces { Id }
 import ./scenery { Scenery }
 import ./session
@@ -42,6 +43,7 @@ pub view Stage() {
       if session.spoiler is some(turn) {
         <Arrows key={turn.newcomer} turn={turn} placed={@placed}/>
       }
+      if session.phase == :over { <Confetti layout={@layout}/> }
       // The tags come last, so that nothing hides them.
       for actor in @placed { <NameTag actor={actor} shelves={@shelves}/> }
     </svg>
@@ -107,6 +109,7 @@ view NameTag(actor: Actor, shelves: Shelves) {
 
   <g
     class="name-tag {owner.name}"
+    role="presentation"
     class.in-shadow={actor.is_in_shadow}
     class.selected={session.selected == actor.id}
     style.translate="{actor.at.x}px {actor.at.y + y}px"

@@ -1,0 +1,56 @@
+// The closing credits.
+import browser
+import widgets/toasts
+import ./awards { awards }
+import ./faces { heart_path }
+import ./figures { Portrait }
+import ./session
+import ./staging { Layout, everyday_mood }
+
+pub view Finale() {
+  shelves = session.shelves
+
+  <section class="panel finale">
+    <h2>{headline()}</h2>
+    <ul>
+      for award in awards(session.game) {
+        <li>
+          <Portrait
+            piece={shelves.piece(award.winner)}
+            mood={everyday_mood(shelves, award.winner)}
+          />
+          <div><b>{award.title}</b><p>{award.citation}</p></div>
+        </li>
+      }
+    </ul>
+    <button on.click={await copy_link()}>"Copy a link to this cupboard"</button>
+  </section>
+}
+
+fn headline() -> Text {
+  winner = session.game.leader() else return "Joint custody!"
+  if session.is_you(winner) {
+    "You keep the kitchen!"
+  } else {
+    "{session.name_of(winner)} keeps the kitchen."
+  }
+}
+
+fn copy_link() {
+  link = "{window.location.origin}{window.location.pathname}?deal={session.deal_number}"
+  if await Clipboard.write(link) {
+    toasts.show("Copied. Whoever opens it gets the same pieces.")
+  } else {
+    toasts.show("This browser wouldn't copy it. The link is {link}", duration: 0s)
+  }
+}
+
+pub view Confetti(layout: Layout) {
+  count = 36
+
+  for n in 0..count {
+    <g transform="translate({layout.width * (F64(n) + 0.5) / F64(count)} -20)">
+      <path class="confetti" d={heart_path} style.animation-delay="{n * n * 137 % 2400}ms"/>
+    </g>
+  }
+}

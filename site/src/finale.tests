@@ -1,0 +1,33 @@
+import test_tabs { BrowserTab, css, wait }
+import ./playing { drawer, introduce, open_first_cupboard, scores, start_game, status }
+
+with test_tabs
+
+fn hearts_on(tab: BrowserTab, tags: Str) -> Int {
+  tab.texts(css(tags)).sum(tag => tag.cut_text("♥").1?.to_int() else panic("a tag has hearts"))
+}
+
+test "a whole game ends with the scores that its tags add up to" {
+  tab = open_first_cupboard()
+  rival = each("Kevin", "Aunt Marge", "The Landlady")
+  start_game(tab, rival, "1")
+  for _ in 0..5 {
+    expect tab.count(css(".finale")) == 0
+    introduce(tab, drawer(tab)[0])
+    wait(5m)
+  }
+
+  (yours, theirs) = (hearts_on(tab, ".name-tag.first"), hearts_on(tab, ".name-tag.second"))
+  expect scores(tab) == ["♥{yours}", "♥{theirs}"] and theirs > yours
+  expect status(tab) == "{rival} wins, by {theirs} hearts to {yours}."
+  expect tab.is_visible("{rival} keeps the kitchen.") and tab.count(css(".recap li")) == 10
+  tab.click("Copy a link to this cupboard")
+  expect tab.copied() is some(link) and link.ends_with("/?deal=1")
+
+  leftover = drawer(tab)[0]
+  tab.click(leftover)
+  expect not tab.is_visible("Introduce {leftover}")
+  tab.click("Play again")
+  tab.click("Open the cupboard")
+  expect drawer(tab).size == 12
+}
