@@ -3,6 +3,7 @@
 import ./dialogue { line_of }
 import ./game { Turn }
 import ./settings
+import ./sound { play_cue }
 import ./story { Beat, beats_of }
 
 var beats: List<Beat> = []
@@ -36,6 +37,13 @@ task advance {
   current = @beat else return
   await sleep(if settings.is_brisk { reading_time(current) / 2 } else { reading_time(current) })
   next_beat()
+}
+
+task accompany {
+  run while settings.has_sound
+  restart on @beat
+
+  if @beat is some(current) { play_cue(current.scene) }
 }
 
 fn reading_time(current: Beat) -> Duration { 1100ms + 30ms * line_of(current).words.char_count() }

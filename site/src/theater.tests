@@ -52,3 +52,14 @@ test "while an episode is paused, it stays put and nobody can move" {
   wait(2600ms)
   expect status(tab) == "Khalid proposes to Lottie."
 }
+
+test "Fast halves the time for a line, and an episode plays through with Sound on" {
+  tab = open_first_cupboard()
+  tab.click("Fast")
+  tab.click("Sound")
+  introduce(tab, "Khalid")
+  wait(1300ms)
+  expect status(tab) == "Khalid proposes to Lottie."
+  wait(5m)
+  expect status(tab) == "Your turn. Pick a newcomer from the drawer."
+}
