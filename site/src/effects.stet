@@ -1,7 +1,8 @@
 // The speech bubbles, and the hearts that rise or break.
-import ./dialogue { line_of }
+import ./dialogue { Line }
 import ./faces { heart_path }
 import ./figures { radius }
+import ./shelves { Shelves }
 import ./staging { Actor, Layout, Point, actor_of, shelf_y }
 import ./story { Beat }
 
@@ -34,9 +35,8 @@ view BrokenHeart(at: Point) {
 }
 
 // A bubble is HTML, so that its words wrap, and keep their size on a phone.
-pub view Bubble(beat: Beat, placed: List<Actor>, layout: Layout) {
-  line = line_of(beat)
-  piece = beat.shelves.piece(line.speaker)
+pub view Bubble(line: Line, shelves: Shelves, placed: List<Actor>, layout: Layout) {
+  piece = shelves.piece(line.speaker)
   at = actor_of(placed, line.speaker).at
   is_below = at.y < shelf_y(0)
   headroom = match piece.kind {

@@ -1,9 +1,11 @@
 // The cupboard, with everyone in it.
+import ./dialogue { Line, line_of }
 import ./directing { direct }
 import ./effects { Bubble, Effects }
 import ./faces { Mood }
 import ./figures { Lid, Tub, radius }
 import ./finale { Confetti }
+import ./gossip { confession }
 import ./pieces { Id }
 import ./scenery { Scenery }
 import ./session
@@ -47,10 +49,22 @@ pub view Stage() {
       // The tags come last, so that nothing hides them.
       for actor in @placed { <NameTag actor={actor} shelves={@shelves}/> }
     </svg>
-    if theater.beat is some(current) {
-      <Bubble key={current.scene} beat={current} placed={@placed} layout={@layout}/>
+    if current_line() is some(line) {
+      <Bubble key={line} line={line} shelves={@shelves} placed={@placed} layout={@layout}/>
     }
   </div>
+}
+
+// Between episodes, whoever is selected speaks. Before the first, the top left lid drops a hint.
+fn current_line() -> Line? {
+  if theater.beat is some(beat) { return line_of(beat) }
+  shelves = session.shelves
+  if session.selected is some(id) {
+    return if shelves.holds(id) { confession(shelves, id) } else { none }
+  }
+
+  if not session.game.turns.is_empty() { return none }
+  confession(shelves, try shelves.partners[try shelves.residents(:tub).first()])
 }
 
 view Resident(actor: Actor, shelves: Shelves) {
