@@ -26,8 +26,12 @@
 .first { --tag: #fffcf4; --tag-edge: #8c6139; --tag-ink: #33202a; --tag-heart: #c22a4d }
 .second { --tag: #4b2370; --tag-edge: #c7a4ea; --tag-ink: #fff; --tag-heart: #ffb3c7 }
 
+.kitchen h2 { font: 700 1.45rem / 1.2 var(--font-heading) }
+.kitchen button:not(.primary, .plain, .ghost) { background: var(--paper); box-shadow: 0 1px 3px #6b431f55 }
+.kitchen button:not(.primary, .plain, .ghost):enabled:hover { background: #fbe6e4 }
+
 .tag { padding: 0 6px; border: 1px solid var(--tag-edge, transparent); border-radius: 4px; background: var(--tag); color: var(--tag-ink); font-weight: 700; white-space: nowrap }
 
 .panel { padding: 14px 16px; border: 1px solid #dfcba6; border-radius: 14px; background: var(--paper); color: var(--ink) }
-.panel h2 { margin: 0; font-size: 1.45rem; line-height: 1.2 }
+.panel h2 { margin: 0 }
 .panel h3 { margin: 12px 0 4px; color: #75625c; font: 700 0.7rem var(--font-sans); letter-spacing: 0.06em; text-transform: uppercase }

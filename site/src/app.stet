@@ -29,6 +29,7 @@ view Page() {
         <Drawer/>
       </div>
       <aside tabindex="-1">
+        <Switches/>
         if session.phase == :over and session.selected is none { <Finale/> }
         if session.selected is some(id) {
           <Profile id={id}/>
@@ -37,7 +38,6 @@ view Page() {
         } else {
           <Recap turns={session.aired}/>
         }
-        <Switches/>
       </aside>
     </main>
 

@@ -54,7 +54,10 @@ pub fn direct(take placed: List<Actor>, beat: Beat, layout: Layout) -> List<Acto
     part = parts.first_where(it => it.id == actor.id) else continue
     actor.mood = part.mood
     actor.has_suitcase = part.has_suitcase
-    if spot_for(part, usual, beat.shelves, layout) is some(spot) { actor.at = spot }
+    if spot_for(part, usual, beat.shelves, layout) is some(spot) {
+      actor.at = spot
+      actor.is_squeezed_in = false
+    }
   }
 
   placed

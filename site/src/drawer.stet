@@ -6,10 +6,10 @@ import ./session
 pub view Drawer() {
   <section class="drawer" id="drawer" aria-label="The drawer" tabindex="-1">
     for kind in Kind.all {
+      spares = session.shelves.spares(kind)
       <div class="compartment">
-        for id in session.shelves.drawer() {
-          if session.shelves.kind(id) == kind { <Spare id={id}/> }
-        }
+        for id in spares { <Spare id={id}/> }
+        if spares.is_empty() { <p>"The {kind.name}s have all left."</p> }
       </div>
     }
   </section>

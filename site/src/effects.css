@@ -24,8 +24,11 @@
 }
 
 .speech::after { content: ""; position: absolute; bottom: 0; left: calc(var(--across) - 9px); width: 18px; height: 13px; background: #fff; clip-path: polygon(0 0, 100% 0, 50% 100%) }
-.below .bubble { top: 11px; bottom: auto }
-.below::after { top: 0; rotate: 180deg }
+
+.beside .bubble { bottom: 0; max-width: min(17rem, 100% - var(--across) - 14px); translate: 11px 50% }
+.beside::after { bottom: -6px; left: calc(var(--across) - 2px); rotate: 90deg }
+.to-left .bubble { max-width: min(17rem, var(--across) - 14px); translate: calc(-100% - 11px) 50% }
+.to-left::after { left: calc(var(--across) - 16px); rotate: -90deg }
 
 @media (prefers-reduced-motion: no-preference) {
   .speech { animation: speak 0.25s 0.2s backwards }

@@ -38,19 +38,26 @@ view BrokenHeart(at: Point) {
 pub view Bubble(line: Line, shelves: Shelves, placed: List<Actor>, layout: Layout) {
   piece = shelves.piece(line.speaker)
   at = actor_of(placed, line.speaker).at
-  is_below = at.y < shelf_y(0)
-  headroom = match piece.kind {
+  is_on_top_shelf = at.y < shelf_y(0)
+  is_to_left = is_on_top_shelf and at.x > layout.width / 2.0
+  distance = match piece.kind {
     :lid => radius(piece.size) + 8.0
     :tub => 112.0
   }
 
-  y = if is_below { shelf_y(0) + 28.0 } else { at.y - headroom }
+  // There's no room above the top shelf, so a bubble there goes to one side.
+  tip = if is_on_top_shelf {
+    Point { x: if is_to_left { at.x - distance } else { at.x + distance }, y: at.y - 10.0 }
+  } else {
+    Point { x: at.x, y: at.y - distance }
+  }
 
   <div
     class="speech"
-    class.below={is_below}
-    style.--across="{100.0 * at.x / layout.width}%"
-    style.top="{100.0 * y / layout.height()}%"
+    class.beside={is_on_top_shelf}
+    class.to-left={is_to_left}
+    style.--across="{100.0 * tip.x / layout.width}%"
+    style.top="{100.0 * tip.y / layout.height()}%"
   >
     <p class="bubble"><span class="sr-only">"{piece.name}: "</span>{line.words}</p>
   </div>

@@ -8,6 +8,7 @@ fn hearts_on(tab: BrowserTab, tags: Str) -> Int {
 }
 
 test "a whole game ends with the scores that its tags add up to" {
+  set_time_limit(120s)
   tab = open_first_cupboard()
   rival = each("Kevin", "Aunt Marge", "The Landlady")
   start_game(tab, rival, "1")

@@ -1,4 +1,5 @@
 h2 { outline: none }
+p:not(.muted) { color: var(--ink) }
 .panel p { margin: 8px 0 0 }
 ol { margin: 0; padding-inline-start: 1.4em }
 li { margin-top: 10px }

@@ -6,7 +6,7 @@ import ./pieces { Color, Piece, PieceSize, Shape, Taste }
 pub view Welcome() {
   <section class="panel">
     <h2>"Nothing here quite fits."</h2>
-    <p>"Every lid and tub has settled for someone, and keeps a list of who would be better."</p>
+    <p>"Every lid and tub is making do, and keeps a list of who would be better."</p>
     <ol>
       <li>
         <b>"Add a piece from the drawer."</b>
@@ -18,7 +18,7 @@ pub view Welcome() {
       </li>
       <li>
         <b>"End with more hearts."</b>
-        " After five turns each, your paired pieces score up to ♥7 for a good fit. Singles score nothing."
+        " After five turns each, your paired pieces score hearts, and more for a better fit. Singles score nothing."
       </li>
     </ol>
     <p class="muted">

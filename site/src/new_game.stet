@@ -41,9 +41,7 @@ pub view NewGame(on.close) {
       <label>
         "Cupboard number"
         <input aria-label="Cupboard number" inputmode="numeric" required value={edit @number}/>
-        <small>
-          "The same number always deals the same pieces. This game's is {session.deal_number}."
-        </small>
+        <small>"Enter {session.deal_number} to have the same pieces again."</small>
       </label>
       <footer>
         <button type="button" on.click={on.close()}>"Cancel"</button>

@@ -35,5 +35,10 @@ pub view Scenery(layout: Layout) {
         <rect class="shelf-front" y="4" width={layout.width} height="24"/>
       </g>
     }
+    <g class="sign" transform="translate(92 0) rotate(-4)">
+      <path d="M-46 -6V18M46 0V18"/>
+      <rect x="-72" y="14" width="144" height="28" rx="5"/>
+      <text y="33">"Lonely Lids Club"</text>
+    </g>
   </g>
 }

@@ -21,4 +21,11 @@ small { color: inherit; text-align: end; opacity: 0.8 }
   .score { animation: beat 0.4s }
 }
 
+@media (width < 640px) {
+  .household { grid-template-columns: 1fr auto; padding: 4px 10px }
+  b { grid-column: 1 }
+  small { text-align: start }
+  .score { grid-area: 1 / 2 / 3; align-self: center; font-size: 1.5rem }
+}
+
 @keyframes beat { 40% { scale: 1.25 } }

@@ -104,7 +104,7 @@ task take_rivals_turn {
   run while @phase == :rummaging
 
   opponent = @rival else return
-  for id in @shelves.drawer().sorted_by(id => Int(@shelves.kind(id))) {
+  for id in @shelves.spares(:lid) + @shelves.spares(:tub) {
     @touched = id
     await sleep(rummage_time)
   }

@@ -24,8 +24,10 @@ pub fn Shelves.holds(self, id: Id) -> Bool { @owners[id] is not none }
 
 pub fn Shelves.drawer(self) -> List<Id> { everyone.filter(id => not @holds(id)) }
 
+pub fn Shelves.spares(self, kind: Kind) -> List<Id> { @drawer().filter(id => @kind(id) == kind) }
+
 pub fn Shelves.residents(self, kind: Kind) -> List<Id> {
-  everyone.filter(id => @holds(id) and @piece(id).kind == kind)
+  everyone.filter(id => @holds(id) and @kind(id) == kind)
 }
 
 // Whether the judge is in the cupboard, and prefers the other to its current situation.

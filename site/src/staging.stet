@@ -11,6 +11,7 @@ pub table Layout | width: F64 | tub_shelves: Int {
 }
 
 const shelf_spacing = 166.0
+const widest_tag = 130.0
 
 pub fn shelf_y(shelf: Int) -> F64 { 150.0 + F64(shelf) * shelf_spacing }
 
@@ -23,6 +24,7 @@ pub data Actor {
   at: Point,
   mood: Mood,
   is_seated: Bool = false,
+  is_squeezed_in: Bool = false,  // Its tag is raised, to clear its neighbors' tags.
   has_suitcase: Bool = false,
   is_in_shadow: Bool = false,
 }
@@ -37,8 +39,10 @@ pub fn actors(shelves: Shelves, moves: [Id], layout: Layout) -> List<Actor> {
       at = seated(shelves, id, actor_of(placed, tub))
       placed.push(Actor { id, at, mood, is_seated: true })
     } else {
-      x = spread(singles.count(other => other < id), singles.size, layout)
-      placed.push(Actor { id, at: standing(shelves, id, Point { x, y: shelf_y(0) }), mood })
+      position = singles.count(other => other < id)
+      feet = Point { x: spread(position, singles.size, layout), y: shelf_y(0) }
+      is_squeezed_in = position % 2 == 1 and spacing(singles.size, layout) < widest_tag
+      placed.push(Actor { id, at: standing(shelves, id, feet), mood, is_squeezed_in })
     }
   }
 
@@ -66,9 +70,10 @@ fn place_tubs(shelves: Shelves, moves: [Id], layout: Layout) -> List<Actor> {
 
 // The x of one of `count` pieces that share a shelf.
 fn spread(position: Int, count: Int, layout: Layout) -> F64 {
-  gap = min(240.0, (layout.width - 30.0) / F64(count))
-  layout.width / 2.0 + gap * (F64(position) - F64(count - 1) / 2.0)
+  layout.width / 2.0 + spacing(count, layout) * (F64(position) - F64(count - 1) / 2.0)
 }
+
+fn spacing(count: Int, layout: Layout) -> F64 { min(330.0, (layout.width - 30.0) / F64(count)) }
 
 // A lid that's too large sits further back, so that it doesn't hide its tub's face.
 fn seated(shelves: Shelves, lid: Id, tub: Actor) -> Point {
