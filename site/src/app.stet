@@ -3,6 +3,7 @@ import widgets/tooltips
 import ./drawer { Drawer }
 import ./finale { Finale }
 import ./guide { Welcome }
+import ./keys
 import ./profile { Profile }
 import ./prompt { Prompt }
 import ./recap { Recap }
@@ -13,7 +14,7 @@ import ./stage { Stage }
 import ./toolbar { Toolbar }
 
 view Page() {
-  <div class="kitchen light">
+  <div class="kitchen light" on.keydown={keys.press(event)}>
     <main>
       <header>
         <hgroup>

@@ -1,6 +1,8 @@
 // How to play: a short version for the first screen, and the whole of it in a dialog.
 import widgets/dialog
+import widgets/shortcuts
 import ./figures { Portrait }
+import ./keys { commands }
 import ./pieces { Color, Piece, PieceSize, Shape, Taste }
 
 pub view Welcome() {
@@ -47,6 +49,7 @@ pub view Rules(on.close) {
       <b>"Chains. "</b>
       "A single lid proposes down its list, and a tub says yes to anyone who beats its current lid. When a tub is free, it gets the best of the lids that would rather be with it. Whoever is left behind goes next, until no lid and tub would both like to swap."
     </p>
+    <details><summary>"Keyboard"</summary><shortcuts.Sheet commands={commands}/></details>
     <footer><button class="primary" on.click={on.close()}>"Back to the cupboard"</button></footer>
   </dialog.Dialog>
 }
