@@ -32,3 +32,24 @@ test "a whole game ends with the scores that its tags add up to" {
   tab.click("Open the cupboard")
   expect drawer(tab).size == 12
 }
+
+test "even the Landlady can be beaten" {
+  tab = open_first_cupboard()
+  start_game(tab, "The Landlady", "1")
+  for name in ["Ingrid", "Jarvis", "Midge", "Hugo", "Dot"] {
+    introduce(tab, name)
+    tab.click("Skip")
+    wait(2s)
+    tab.click("Skip")
+  }
+
+  expect status(tab) == "You win, by 43 hearts to 40." and tab.is_visible("You keep the kitchen!")
+}
+
+test "level scores are a draw" {
+  tab = open_first_cupboard()
+  tab.store(:local, "game", `{"deal_number":7,"rival":null,"moves":[2,8,11,17,4,9,10,7,5,12]}`)
+  tab.visit("/")
+  expect hearts_on(tab, ".name-tag.first") == 42 and hearts_on(tab, ".name-tag.second") == 42
+  expect status(tab) == "It's a draw, at 42 hearts each." and tab.is_visible("Joint custody!")
+}
