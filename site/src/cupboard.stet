@@ -137,12 +137,25 @@ proof fn one_is_happier(before: Shelves, after: Shelves, seeking: Kind, lucky: I
   if among > 0 { one_is_happier(before, after, seeking, lucky, among - 1) }
 }
 
-// The same rules from a player's side, in the hearts that the page shows.
+// The same rules from a player's side, without the helpers that the chain itself uses.
 pub proof fn nobody_is_shared_or_shortchanged(cupboard: Cupboard, a: Id, b: Id) {
   spec shelves = cupboard.shelves
   claim if a != b and shelves.partners[a] is not none { shelves.partners[a] != shelves.partners[b] }
-  claim if shelves.holds(a) and shelves.holds(b) and shelves.kind(a) != shelves.kind(b) {
-    shelves.cast.hearts(a, b) <= shelves.hearts_of(a)
-      or shelves.cast.hearts(b, a) <= shelves.hearts_of(b)
+  claim if shelves.partners[a] == b {
+    shelves.partners[b] == a and shelves.kind(a) != shelves.kind(b)
   }
+
+  claim if shelves.owners[a] is not none
+      and shelves.owners[b] is not none
+      and shelves.kind(a) != shelves.kind(b) {
+    not (would_rather_have(shelves, a, b) and would_rather_have(shelves, b, a))
+  }
+}
+
+spec fn would_rather_have(shelves: Shelves, judge: Id, other: Id) -> Bool {
+  me = shelves.piece(judge)
+  partner = shelves.partners[judge] else return me.hearts_for(shelves.piece(other)) > 0
+  (offered, current) = (shelves.piece(other), shelves.piece(partner))
+  (me.hearts_for(offered), -me.size_gap(offered), -other)
+    > (me.hearts_for(current), -me.size_gap(current), -partner)
 }
