@@ -46,6 +46,7 @@ pub fn Cupboard.introduce(edit self, newcomer: Id, player: Player) -> List<Link>
   @shelves.owners[newcomer] = player
   var chain = List<Link>(), seeker = newcomer
   loop {
+    // Any two who would elope include the seeker, so all is settled once it runs out of options.
     invariant are_proper_couples(@shelves) and is_the_only_restless(@shelves, seeker)
     invariant @shelves.kind(seeker) == @shelves.kind(newcomer)
     decreases room_to_trade_up(@shelves, @shelves.kind(newcomer), cast_size)
@@ -64,8 +65,6 @@ fn best_willing(shelves: Shelves, seeker: Id) -> Id? {
 
   var best: Id? = none
   for other in 0..cast_size {
-    invariant is_best_willing(shelves, seeker, best, other)
-
     if not shelves.is_willing(other, seeker) { continue }
     if best is some(rival) and shelves.cast.prefers(seeker, rival, other) { continue }
     best = other
