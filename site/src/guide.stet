@@ -20,7 +20,8 @@ pub view Welcome() {
       </li>
       <li>
         <b>"End with more hearts."</b>
-        " After five turns each, your paired pieces score hearts, and more for a better fit. Singles score nothing."
+        " After five turns each, your paired pieces score hearts, and more for a better fit. "
+        "Singles score nothing."
       </li>
     </ol>
     <p class="muted">
@@ -34,20 +35,27 @@ pub view Rules(on.close) {
     <h2 tabindex="-1" autofocus>"House rules"</h2>
     <p>
       <b>"Turns. "</b>
-      "Each household starts with four pieces, and adds five more from the drawer, one at a time. At the end, each of your paired pieces scores the hearts that it has for its partner, whoever owns that."
+      "Each household starts with four pieces, and adds five more from the drawer, one at a "
+      "time. At the end, each of your paired pieces scores the hearts that it has for its "
+      "partner, whoever owns that."
     </p>
     <p>
       <b>"Hearts. "</b>
-      "Everyone wants a partner of their own size, shape and color, but has their own order of priorities, worth 4, 2 and 1. Here's how a medium round red lid feels if it puts shape first, and color second:"
+      "Everyone wants a partner of their own size, shape and color, but has their own order of "
+      "priorities, worth 4, 2 and 1. Here's how a medium round red lid feels if it puts shape "
+      "first, and color second:"
     </p>
     <Example/>
     <p>
       <b>"Lists. "</b>
-      "More hearts means higher on the list. A tie goes to the nearer size, and then to the name that's first in the alphabet. Two pieces with nothing in common never pair."
+      "More hearts means higher on the list. A tie goes to the nearer size, and then to the "
+      "name that's first in the alphabet. Two pieces with nothing in common never pair."
     </p>
     <p>
       <b>"Chains. "</b>
-      "A single lid proposes down its list, and a tub says yes to anyone who beats its current lid. When a tub is free, it gets the best of the lids that would rather be with it. Whoever is left behind goes next, until no lid and tub would both like to swap."
+      "A single lid proposes down its list, and a tub says yes to anyone who beats its current "
+      "lid. When a tub is free, it gets the best of the lids that would rather be with it. "
+      "Whoever is left behind goes next, until no lid and tub would both like to swap."
     </p>
     <details><summary>"Keyboard"</summary><shortcuts.Sheet commands={commands}/></details>
     <footer><button class="primary" on.click={on.close()}>"Back to the cupboard"</button></footer>
