@@ -12,22 +12,22 @@
   left: var(--across);
   translate: calc(-1 * var(--across)) 0;
   width: max-content;
-  max-width: min(17rem, 72%);
+  max-width: min(14em, 72%);
   margin: 0;
   padding: 0.45em 0.8em;
   border-radius: 14px;
   background: #fff;
   color: var(--ink);
-  font: italic 700 clamp(0.95rem, 2.4vw, 1.25rem) / 1.15 var(--font-heading);
+  font: italic 700 clamp(0.95rem, 2.4cqw, 1.4rem) / 1.15 var(--font-heading);
   text-align: center;
   text-wrap: balance;
 }
 
 .speech::after { content: ""; position: absolute; bottom: 0; left: calc(var(--across) - 9px); width: 18px; height: 13px; background: #fff; clip-path: polygon(0 0, 100% 0, 50% 100%) }
 
-.beside .bubble { bottom: 0; max-width: min(17rem, 100% - var(--across) - 14px); translate: 11px 50% }
+.beside .bubble { bottom: 0; max-width: min(14em, 100% - var(--across) - 14px); translate: 11px 50% }
 .beside::after { bottom: -6px; left: calc(var(--across) - 2px); rotate: 90deg }
-.to-left .bubble { max-width: min(17rem, var(--across) - 14px); translate: calc(-100% - 11px) 50% }
+.to-left .bubble { max-width: min(14em, var(--across) - 14px); translate: calc(-100% - 11px) 50% }
 .to-left::after { left: calc(var(--across) - 16px); rotate: -90deg }
 
 @media (prefers-reduced-motion: no-preference) {

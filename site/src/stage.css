@@ -1,5 +1,6 @@
 .cupboard {
   position: relative;
+  container-type: inline-size;
   border: var(--frame) solid var(--paint);
   border-radius: 18px 18px 0 0;
   background: var(--paint);
