@@ -27,7 +27,7 @@ The browser keeps one game, which is the one that changed last. An address such 
 The brief left two things open.
 
 - **What does a new tub do?** If only single lids proposed, a paired lid could be left wanting the new tub, which the third rule forbids. So a free tub gets the best of the lids that would rather have it. That lid walks out and then proposes, which frees its old tub in turn.
-- **What is a paired piece worth?** It scores its hearts for its partner. In trial games with one point for each, over four fifths of those between good players were draws.
+- **What is a paired piece worth?** It scores its hearts for its partner. In trial games with one point for each, most of those between good players were draws.
 
 ## What's proved
 
