@@ -1,6 +1,7 @@
 import random
+import ./deal { deal }
 import ./pieces { Piece, everyone }
-import ./samples { two_couples }
+import ./samples { cast_of, two_couples }
 
 fn couples(cupboard: Cupboard) -> List<Text> {
   shelves = cupboard.shelves
@@ -36,23 +37,90 @@ test "a newcomer that nobody wants changes nothing" {
   expect couples(cupboard) == ["Ann+Bob", "Cat+Dan"]
 }
 
-// Gale and Shapley's algorithm as a textbook has it, starting with everyone single.
-fn textbook_partners(shelves: Shelves) -> [Id?; cast_size] {
+// Gale and Shapley's algorithm as a textbook has it, starting with everyone single. Each piece
+// has a list of those that it would accept, best first.
+fn deferred_acceptance(proposers: [Id], lists: [List<Id>]) -> [Id?; cast_size] {
   var partners: [Id?; cast_size] = [none; cast_size], asked = [0; cast_size]
-  var unattached = shelves.residents(:lid)
-  while unattached.pop() is some(lid) {
-    tub = shelves.cast.ranking(lid).filter(id => shelves.holds(id)).get(asked[lid]) else continue
-    asked[lid] += 1
-    suitors = shelves.cast.ranking(tub).filter(id => id == lid or partners[tub] == id)
-    partners[tub] = suitors[0]
-    partners[suitors[0]] = tub
-    if suitors.get(1) is some(loser) {
+  var unattached: List<Id> = proposers
+  while unattached.pop() is some(suitor) {
+    judge = lists[suitor].get(asked[suitor]) else continue
+    asked[suitor] += 1
+    if lists[judge].first_where(id => id == suitor or partners[judge] == id) != suitor {
+      unattached.push(suitor)
+      continue
+    }
+
+    if partners[judge] is some(loser) {
       partners[loser] = none
       unattached.push(loser)
     }
+
+    partners[judge] = suitor
+    partners[suitor] = judge
   }
 
   partners
+}
+
+fn lists_of_residents(shelves: Shelves) -> List<List<Id>> {
+  everyone.map(judge => shelves.cast.ranking(judge).filter(id => shelves.holds(id)))
+}
+
+fn textbook_partners(shelves: Shelves) -> [Id?; cast_size] {
+  deferred_acceptance(shelves.residents(:lid), lists_of_residents(shelves))
+}
+
+// The same pieces may have several stable matchings, and which is right depends on who was with
+// whom before. It's the best one for the newcomer's kind in which none of the other kind loses
+// ground. The textbook finds that if those strike out everyone below their former partners.
+fn textbook_partners_after(former: [Id?], newcomer: Id, shelves: Shelves) -> [Id?; cast_size] {
+  proposing = shelves.kind(newcomer)
+  var lists = lists_of_residents(shelves)
+  for judge in everyone.filter(id => shelves.kind(id) != proposing) {
+    if lists[judge].find_where(id => former[judge] == id) is some(at) {
+      lists[judge].truncate(at + 1)
+    }
+  }
+
+  deferred_acceptance(shelves.residents(proposing), lists)
+}
+
+fn expect_the_textbooks_couples_at_every_turn(take cupboard: Cupboard, seed: Int) {
+  var rng = random.new(seed)
+  for newcomer in rng.sample(cupboard.shelves.drawer(), cast_size) {
+    former = cupboard.shelves.partners
+    _ = cupboard.introduce(newcomer, :first)
+    expect cupboard.shelves.partners == textbook_partners_after(former, newcomer, cupboard.shelves)
+  }
+}
+
+test "when lids and tubs come mixed, the couples are the textbook's" (
+  pieces: [Piece; 20],
+  seed: u32,
+) {
+  expect_the_textbooks_couples_at_every_turn(Cupboard(Cast { pieces }), seed)
+}
+
+// Real deals are picked for their long chains.
+test "in a real game, the couples are the textbook's" {
+  for number in 1..=200 {
+    expect_the_textbooks_couples_at_every_turn(deal(number), number)
+  }
+}
+
+test "the order of arrival decides between two stable matchings" {
+  // Ann wants Bob, who wants Cat, who wants Dan, who wants Ann.
+  cast = cast_of([
+    "Ann small round red lid size color",
+    "Bob small round blue tub color size",
+    "Cat large round blue lid size color",
+    "Dan large round red tub color size",
+  ])
+  var lid_last = Cupboard(cast), tub_last = Cupboard(cast)
+  for id in [3, 0, 1, 2] { _ = lid_last.introduce(id, :first) }
+  for id in [0, 1, 2, 3] { _ = tub_last.introduce(id, :first) }
+  expect couples(lid_last) == ["Ann+Bob", "Cat+Dan"]
+  expect couples(tub_last) == ["Ann+Dan", "Cat+Bob"]
 }
 
 // Every stable matching of the same pieces leaves the same ones single.
