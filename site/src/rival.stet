@@ -42,14 +42,16 @@ fn Rival.appraise_drawer(self, game: Game) -> List<Appraisal> {
     Appraisal {
       newcomer,
       value: @outlook(cupboard, me, me.other(), turns - 1),
-      breakups: chain.count(link => breaks_up(link, cupboard.shelves, me.other())),
+      breakups: chain.count(link => breaks_up(link, game.cupboard.shelves, me.other())),
     }
   })
 }
 
-fn breaks_up(link: Link, shelves: Shelves, household: Player) -> Bool {
+// A couple that only formed during this chain doesn't count.
+fn breaks_up(link: Link, before: Shelves, household: Player) -> Bool {
   jilted = link.jilted else return false
-  shelves.owners[jilted] == household or shelves.owners[link.found] == household
+  before.partners[link.found] == jilted
+    and (before.owners[jilted] == household or before.owners[link.found] == household)
 }
 
 // The best that the rival can be sure of after some more turns, by minimax.

@@ -47,18 +47,22 @@ test "Kevin leaves you with as few hearts as he can" {
   expect after(game, choice).cupboard.shelves.score(:first) == left.min()
 }
 
+fn your_couples_split(game: Game, newcomer: Id) -> Int {
+  (shelves, next) = (game.cupboard.shelves, after(game, newcomer))
+  shelves.residents(:lid).count(lid => {
+    tub = shelves.partners[lid] else return false
+    next.cupboard.shelves.partners[lid] != tub
+      and [lid, tub].any(id => shelves.owners[id] == :first)
+  })
+}
+
 test "Aunt Marge expects your best reply, and counts the couples of yours that she'd split" {
   game = game_after(1)
-  shelves = game.cupboard.shelves
   for appraisal in Rival.marge.appraise_drawer(game) {
     next = after(game, appraisal.newcomer)
     leads = next.cupboard.shelves.drawer().map(id => lead_of_second(after(next, id)))
     expect appraisal.value == leads.min()
-    expect appraisal.breakups == shelves.residents(:lid).count(lid => {
-      tub = shelves.partners[lid] else return false
-      next.cupboard.shelves.partners[lid] != tub
-        and [lid, tub].any(id => shelves.owners[id] == :first)
-    })
+    expect appraisal.breakups == your_couples_split(game, appraisal.newcomer)
   }
 }
 
@@ -70,4 +74,27 @@ test "the Landlady plays the ending perfectly, and doesn't look past it" {
 
 test "there's nothing to choose once the game is over" {
   expect Rival.kevin.choose(game_after(10)) is none
+}
+
+test "a couple that forms and parts within one chain isn't counted as one of yours" {
+  // Dot and Norma would leave you the same hearts. Dot splits one of your couples, and Norma two.
+  (dot, norma) = (3, 13)
+  game = replay(deal(3900), [0, 9, 1])
+  tied = Rival.kevin.appraise_drawer(game).filter(it => it.newcomer == dot or it.newcomer == norma)
+  expect tied[0].value == tied[1].value and tied.map(it => it.breakups) == [1, 2]
+  expect Rival.kevin.choose(game) == norma
+}
+
+test "the count of your couples is right on every turn of many games" {
+  for number in 1..=100 {
+    var game = Game(deal(number))
+    while not game.is_over() {
+      expect game.play(game.cupboard.shelves.drawer()[0])
+      for appraisal in Rival.kevin.appraise_drawer(game) {
+        expect appraisal.breakups == your_couples_split(game, appraisal.newcomer)
+      }
+
+      expect game.play(Rival.kevin.choose(game) else panic("it's his turn"))
+    }
+  }
 }
