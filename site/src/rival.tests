@@ -28,12 +28,19 @@ fn lead_of_second(game: Game) -> Int {
   game.cupboard.shelves.score(:second) - game.cupboard.shelves.score(:first)
 }
 
-// Plays out every possible ending.
-fn final_lead_of_second(game: Game) -> Int {
-  if game.is_over() { return lead_of_second(game) }
-  leads = game.cupboard.shelves.drawer().map(id => final_lead_of_second(after(game, id))).sorted()
+// The lead that the second player can be sure of, by playing out every line for so many turns.
+fn sure_lead(game: Game, turns: Int) -> Int {
+  if turns == 0 or game.is_over() { return lead_of_second(game) }
+  leads = sure_leads(game, turns).sorted()
   leads[if game.player_to_move() == :first { 0 } else { leads.size - 1 }]
 }
+
+// The same for each piece in the drawer, which takes the first of those turns.
+fn sure_leads(game: Game, turns: Int) -> List<Int> {
+  game.cupboard.shelves.drawer().map(id => sure_lead(after(game, id), turns - 1))
+}
+
+fn final_lead_of_second(game: Game) -> Int { sure_lead(game, 10) }
 
 fn game_after(turns: Int) -> Game {
   cupboard = deal(each(1, 2, 3))
@@ -64,6 +71,15 @@ test "Aunt Marge expects your best reply, and counts the couples of yours that s
     expect appraisal.value == leads.min()
     expect appraisal.breakups == your_couples_split(game, appraisal.newcomer)
   }
+}
+
+test "the Landlady looks four turns ahead, and not three or five" {
+  game = game_after(5)
+  values = Rival.landlady.appraise_drawer(game).map(it => it.value)
+  expect values == sure_leads(game, 4)
+  expect values != sure_leads(game, 3) and values != sure_leads(game, 5)
+  choice = Rival.landlady.choose(game) else panic("it's her turn")
+  expect sure_lead(after(game, choice), 3) == sure_lead(game, 4)
 }
 
 test "the Landlady plays the ending perfectly, and doesn't look past it" {
