@@ -63,6 +63,9 @@ pub fn Game.moves(self) -> List<Id> { @turns.map(turn => turn.newcomer) }
 
 // This is none while the scores are level.
 pub fn Game.leader(self) -> Player? {
+  spec lead = @cupboard.shelves.score(:first) - @cupboard.shelves.score(:second)
+  claim (result == :first) == (lead > 0) and (result == :second) == (lead < 0)
+
   shelves = @cupboard.shelves
   Player.all.first_where(player => shelves.score(player) > shelves.score(player.other()))
 }

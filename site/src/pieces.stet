@@ -31,6 +31,7 @@ pub fn Piece.shares(self, feature: Feature, other: Piece) -> Bool {
 // How happy this piece would be with the other, who may feel differently.
 pub fn Piece.hearts_for(self, other: Piece) -> Hearts {
   claim (result == 0) == (@size != other.size and @shape != other.shape and @color != other.color)
+  claim result == hearts_by_the_rules(self, other)
 
   @hearts_from(:size, other) + @hearts_from(:shape, other) + @hearts_from(:color, other)
 }
@@ -39,7 +40,30 @@ fn Piece.hearts_from(self, feature: Feature, other: Piece) -> Hearts {
   if @shares(feature, other) { @taste.worth(feature) } else { 0 }
 }
 
-pub fn Piece.size_gap(self, other: Piece) -> Int { (Int(@size) - Int(other.size)).abs() }
+// Two alike would have seven hearts. Each difference costs four, two or one, by the judge's taste.
+spec fn hearts_by_the_rules(judge: Piece, other: Piece) -> Int {
+  7
+    - (if judge.size != other.size { weight(judge.taste, :size) } else { 0 })
+    - (if judge.shape != other.shape { weight(judge.taste, :shape) } else { 0 })
+    - (if judge.color != other.color { weight(judge.taste, :color) } else { 0 })
+}
+
+spec fn weight(taste: Taste, feature: Feature) -> Int {
+  if taste.first == feature { 4 } else if taste.second == feature { 2 } else { 1 }
+}
+
+pub fn Piece.size_gap(self, other: Piece) -> Int {
+  claim result
+    == if @size == other.size {
+      0
+    } else if @size == :medium or other.size == :medium {
+      1
+    } else {
+      2
+    }
+
+  (Int(@size) - Int(other.size)).abs()
+}
 
 pub fn Piece.word_for(self, feature: Feature) -> Text {
   match feature {
@@ -62,11 +86,19 @@ pub const everyone: List<Id> = List.filled_by(cast_size, id => Id(id))
 pub data Cast { pieces: List<Piece> } where pieces.size == cast_size
 
 pub fn Cast.hearts(self, judge: Id, other: Id) -> Hearts {
+  claim result == hearts_by_the_rules(@pieces[judge], @pieces[other])
+
   @pieces[judge].hearts_for(@pieces[other])
 }
 
 // A couple is a lid and a tub that have something in common.
 pub fn Cast.can_pair(self, a: Id, b: Id) -> Bool {
+  spec one = @pieces[a]
+  spec other = @pieces[b]
+  claim result
+    == (one.kind != other.kind
+      and (one.size == other.size or one.shape == other.shape or one.color == other.color))
+
   @pieces[a].kind != @pieces[b].kind and @hearts(a, b) > 0
 }
 
@@ -83,6 +115,11 @@ pub fn Cast.appeal(self, judge: Id, other: Id) -> Int {
 pub fn Cast.prefers(self, judge: Id, this: Id, that: Id) -> Bool {
   claim if @hearts(judge, this) > @hearts(judge, that) { result }
   claim if @hearts(judge, this) < @hearts(judge, that) { not result }
+  claim if @hearts(judge, this) == @hearts(judge, that) {
+    result
+      == ((@pieces[judge].size_gap(@pieces[this]), this)
+        < (@pieces[judge].size_gap(@pieces[that]), that))
+  }
 
   @appeal(judge, this) > @appeal(judge, that)
 }
@@ -94,11 +131,14 @@ pub proof fn rankings_have_no_ties(cast: Cast, judge: Id, a: Id, b: Id) {
 // Everyone that the judge could pair with, from best to worst.
 pub fn Cast.ranking(self, judge: Id) -> List<Id> {
   claim every other: Id { result.has(other) == @can_pair(judge, other) }
-  claim every i in 1..result.size { not @prefers(judge, result[i], result[i - 1]) }
+  claim every i in 1..result.size { @prefers(judge, result[i - 1], result[i]) }
 
   var ranked = List<Id>()
   for other in 0..cast_size {
     invariant every id: Id { ranked.has(id) == (id < other and @can_pair(judge, id)) }
+    invariant every j in 0..ranked.size {
+      every i in 0..j { ranked[i] != ranked[j] }
+    }
 
     if @can_pair(judge, other) { ranked.push(other) }
   }

@@ -54,5 +54,28 @@ pub fn Shelves.hearts_of(self, id: Id) -> Hearts {
 }
 
 pub fn Shelves.score(self, player: Player) -> Int {
+  claim result == range_list(0, cast_size).sum(id => points(self, player, id))
+
+  // No piece that has found a match goes uncounted, and singles alone score nothing.
+  claim every id: Id {
+    if @owners[id] == player and @partners[id] is some(partner) {
+      result >= @cast.hearts(id, partner)
+    }
+  }
+
+  claim if every id: Id { @owners[id] != player or @partners[id] is none } { result == 0 }
+  claim 0 <= result <= 7 * cast_size
+
   everyone.sum(id => if @owners[id] == player { @hearts_of(id) } else { 0 })
+}
+
+// A paired piece earns its owner the hearts that it has for its partner, whoever owns that.
+spec fn points(shelves: Shelves, player: Player, id: Int) -> Int {
+  if 0 <= id < cast_size
+      and shelves.owners[id] == player
+      and shelves.partners[id] is some(partner) {
+    shelves.piece(id).hearts_for(shelves.piece(partner))
+  } else {
+    0
+  }
 }
