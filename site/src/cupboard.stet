@@ -8,7 +8,7 @@ pub type Cupboard { pub readonly shelves: Shelves }
   claim is_settled(@shelves)
 
 // Partners are each other's, are both in the cupboard, and are a lid and a tub that can pair.
-spec fn are_proper_couples(shelves: Shelves) -> Bool {
+pub spec fn are_proper_couples(shelves: Shelves) -> Bool {
   every id: Id {
     if shelves.partners[id] is some(partner) {
       shelves.partners[partner] == id and shelves.holds(id) and shelves.cast.can_pair(id, partner)
@@ -29,6 +29,46 @@ spec fn would_elope(shelves: Shelves, a: Id, b: Id) -> Bool {
 // One step of a chain. The seeker, who was single, paired with `found`, who left `jilted` for it.
 pub data Link { seeker: Id, found: Id, jilted: Id? }
 
+pub spec fn with_newcomer(shelves: Shelves, newcomer: Id, player: Player) -> Shelves {
+  var owners = shelves.owners
+  owners[newcomer] = player
+  Shelves { ..shelves, owners }
+}
+
+// How things stand once these links have been followed.
+pub spec fn played_out(start: Shelves, links: [Link]) -> Shelves {
+  if links.is_empty() { return start }
+  with_link(played_out(start, links[..links.size - 1]), links[links.size - 1])
+}
+
+spec fn with_link(shelves: Shelves, link: Link) -> Shelves {
+  var partners = shelves.partners
+  if link.jilted is some(jilted) { partners[jilted] = none }
+  partners[link.seeker] = link.found
+  partners[link.found] = link.seeker
+  Shelves { ..shelves, partners }
+}
+
+// Who goes looking after these links, if anyone does.
+pub spec fn next_seeker(newcomer: Id, links: [Link]) -> Id? {
+  if links.is_empty() { newcomer } else { links[links.size - 1].jilted }
+}
+
+// At each link, the piece whose turn it is gets the best of those who would have it just then.
+pub spec fn follows_the_rules(start: Shelves, newcomer: Id, chain: [Link]) -> Bool {
+  every at in 0..chain.size {
+    chain[at].seeker == next_seeker(newcomer, chain[..at])
+      and is_fair_link(played_out(start, chain[..at]), chain[at])
+  }
+}
+
+pub spec fn is_fair_link(shelves: Shelves, link: Link) -> Bool {
+  shelves.holds(link.seeker)
+    and shelves.partners[link.seeker] is none
+    and is_best_willing(shelves, link.seeker, link.found, cast_size)
+    and link.jilted == shelves.partners[link.found]
+}
+
 pub fn Cupboard.new(take cast: Cast) -> Cupboard {
   Cupboard { shelves: Shelves { cast: Frozen.of(cast) } }
 }
@@ -43,12 +83,20 @@ pub fn Cupboard.introduce(edit self, newcomer: Id, player: Player) -> List<Link>
     @shelves.owners[id] == if id == newcomer { some(player) } else { (old @shelves).owners[id] }
   }
 
+  // The chain that it returns is a true and whole account of what happened.
+  spec start = with_newcomer(old @shelves, newcomer, player)
+  claim follows_the_rules(start, newcomer, result)
+  claim identical(@shelves, played_out(start, result))
+
   @shelves.owners[newcomer] = player
   var chain = List<Link>(), seeker = newcomer
   loop {
     // Any two who would elope include the seeker, so all is settled once it runs out of options.
     invariant are_proper_couples(@shelves) and is_the_only_restless(@shelves, seeker)
     invariant @shelves.kind(seeker) == @shelves.kind(newcomer)
+    invariant follows_the_rules(start, newcomer, chain)
+    invariant identical(@shelves, played_out(start, chain))
+    invariant seeker == next_seeker(newcomer, chain)
     decreases room_to_trade_up(@shelves, @shelves.kind(newcomer), cast_size)
 
     found = best_willing(@shelves, seeker) else return chain
@@ -78,6 +126,8 @@ fn trade_up(edit shelves: Shelves, seeker: Id, found: Id) -> Id? {
   proved require are_proper_couples(shelves) and is_the_only_restless(shelves, seeker)
   proved require is_best_willing(shelves, seeker, found, cast_size)
   claim identical(shelves.cast, old shelves.cast) and shelves.owners == old shelves.owners
+  claim result == (old shelves).partners[found]
+  claim identical(shelves, with_link(old shelves, Link { seeker, found, jilted: result }))
   claim are_proper_couples(shelves)
   claim if result is some(jilted) {
     is_the_only_restless(shelves, jilted) and shelves.kind(jilted) == shelves.kind(seeker)
