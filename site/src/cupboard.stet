@@ -63,7 +63,8 @@ pub spec fn follows_the_rules(start: Shelves, newcomer: Id, chain: [Link]) -> Bo
 }
 
 pub spec fn is_fair_link(shelves: Shelves, link: Link) -> Bool {
-  shelves.holds(link.seeker)
+  are_proper_couples(shelves)
+    and shelves.holds(link.seeker)
     and shelves.partners[link.seeker] is none
     and is_best_willing(shelves, link.seeker, link.found, cast_size)
     and link.jilted == shelves.partners[link.found]
@@ -78,6 +79,7 @@ pub fn Cupboard.new(take cast: Cast) -> Cupboard {
 pub fn Cupboard.introduce(edit self, newcomer: Id, player: Player) -> List<Link> {
   require not @shelves.holds(newcomer)
   claim terminates
+  claim never panics
   claim identical(@shelves.cast, old @shelves.cast)
   claim every id: Id {
     @shelves.owners[id] == if id == newcomer { some(player) } else { (old @shelves).owners[id] }

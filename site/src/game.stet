@@ -1,16 +1,32 @@
 // Taking turns, and who wins.
-import ./cupboard { Cupboard, Link }
+import ./cupboard {
+  Cupboard, Link, are_proper_couples, follows_the_rules, is_settled, next_seeker, played_out,
+  with_newcomer,
+}
 import ./pieces { Id }
 import ./shelves { Player, Shelves }
 
 pub const turn_count = 10
 
-pub data Turn { player: Player, newcomer: Id, chain: List<Link>, before: Shelves, after: Shelves }
+// Spoilers, episodes, recaps and reruns are all drawn from a Turn, and only this file can make one.
+pub type Turn {
+  pub readonly player: Player,
+  pub readonly newcomer: Id,
+  pub readonly chain: List<Link>,
+  pub readonly before: Shelves,
+  pub readonly after: Shelves,
+}
+  claim are_proper_couples(@before) and is_settled(@before) and not @before.holds(@newcomer)
+  claim are_proper_couples(@after) and is_settled(@after)
+  claim follows_the_rules(with_newcomer(@before, @newcomer, @player), @newcomer, @chain)
+  claim identical(@after, played_out(with_newcomer(@before, @newcomer, @player), @chain))
 
 pub fn Turn.breakups(self) -> Int { @chain.count(link => link.jilted is not none) }
 
 // The newcomer is in, and nobody has proposed yet.
 pub fn Turn.on_arrival(self) -> Shelves {
+  claim identical(result, with_newcomer(@before, @newcomer, @player))
+
   var shelves = @before
   shelves.owners[@newcomer] = @player
   shelves
@@ -18,6 +34,9 @@ pub fn Turn.on_arrival(self) -> Shelves {
 
 // The piece that the chain ends on, if that finds nobody.
 pub fn Turn.loner(self) -> Id? {
+  claim result == next_seeker(@newcomer, @chain)
+  claim if result is some(loner) { @after.partners[loner] is none }
+
   last = @chain.last() else return @newcomer
   last.jilted
 }
@@ -27,6 +46,9 @@ pub fn Turn.gain(self, player: Player) -> Int { @after.score(player) - @before.s
 pub type Game { pub readonly cupboard: Cupboard, pub readonly turns: List<Turn> }
   claim @turns.size <= turn_count
   claim every i in 0..@turns.size { (@turns[i].player == :first) == (i % 2 == 0) }
+  // Each turn starts where the one before it ended, and the last ends at the cupboard as it is now.
+  claim every i in 1..@turns.size { identical(@turns[i].before, @turns[i - 1].after) }
+  claim if @turns.last() is some(last) { identical(last.after, @cupboard.shelves) }
 
 pub fn Game.new(take cupboard: Cupboard) -> Game { Game { cupboard, turns: [] } }
 
@@ -45,6 +67,17 @@ pub fn Game.play(edit self, newcomer: Id) -> Bool {
       and @cupboard.shelves.owners[newcomer] == old @player_to_move()
   }
 
+  // Nothing that's already happened is rewritten.
+  claim every i in 0..old @turns.size { identical(@turns[i], (old @turns)[i]) }
+  claim identical(@cupboard.shelves.cast, (old @cupboard).shelves.cast)
+  claim every id: Id {
+    id == newcomer or @cupboard.shelves.owners[id] == (old @cupboard).shelves.owners[id]
+  }
+
+  claim if result { is_next_turn(old self, newcomer, @turns[@turns.size - 1]) }
+  claim terminates
+  claim never panics
+
   if @is_over() or @cupboard.shelves.holds(newcomer) { return false }
   player = @player_to_move()
   before = @cupboard.shelves
@@ -53,8 +86,17 @@ pub fn Game.play(edit self, newcomer: Id) -> Bool {
   true
 }
 
+spec fn is_next_turn(game: Game, newcomer: Id, turn: Turn) -> Bool {
+  turn.newcomer == newcomer
+    and turn.player == game.player_to_move()
+    and identical(turn.before, game.cupboard.shelves)
+}
+
 // What would happen if this were the next move.
 pub fn Game.foresee(self, newcomer: Id) -> Turn? {
+  claim (result is none) == (@turns.size == turn_count or @cupboard.shelves.holds(newcomer))
+  claim if result is some(turn) { is_next_turn(self, newcomer, turn) }
+
   var trial = copy self
   if trial.play(newcomer) { trial.turns.pop() } else { none }
 }
