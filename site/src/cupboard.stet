@@ -63,6 +63,8 @@ pub spec fn follows_the_rules(start: Shelves, newcomer: Id, chain: [Link]) -> Bo
 }
 
 pub spec fn is_fair_link(shelves: Shelves, link: Link) -> Bool {
+  claim if result { would_elope(shelves, link.seeker, link.found) }
+
   are_proper_couples(shelves)
     and shelves.holds(link.seeker)
     and shelves.partners[link.seeker] is none
@@ -186,6 +188,24 @@ proof fn one_is_happier(before: Shelves, after: Shelves, seeking: Kind, lucky: I
   claim if lucky < among { gain > 0 } else { gain >= 0 }
 
   if among > 0 { one_is_happier(before, after, seeking, lucky, among - 1) }
+}
+
+// Since rankings have no ties, the rules leave no choice at any link.
+pub proof fn fair_chains_agree(
+  start: Shelves,
+  newcomer: Id,
+  one: [Link],
+  other: [Link],
+  count: Int,
+) {
+  require follows_the_rules(start, newcomer, one) and follows_the_rules(start, newcomer, other)
+  require 0 <= count <= one.size and count <= other.size
+  claim identical(one[..count], other[..count])
+
+  if count > 0 {
+    fair_chains_agree(start, newcomer, one, other, count - 1)
+    prove identical(one[count - 1], other[count - 1])
+  }
 }
 
 // The same rules from a player's side, without the helpers that the chain itself uses.

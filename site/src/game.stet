@@ -1,7 +1,7 @@
 // Taking turns, and who wins.
 import ./cupboard {
-  Cupboard, Link, are_proper_couples, follows_the_rules, is_settled, next_seeker, played_out,
-  with_newcomer,
+  Cupboard, Link, are_proper_couples, fair_chains_agree, follows_the_rules, is_fair_link,
+  is_settled, next_seeker, played_out, with_newcomer,
 }
 import ./pieces { Id }
 import ./shelves { Player, Shelves }
@@ -101,7 +101,15 @@ pub fn Game.foresee(self, newcomer: Id) -> Turn? {
   if trial.play(newcomer) { trial.turns.pop() } else { none }
 }
 
-pub fn Game.moves(self) -> List<Id> { @turns.map(turn => turn.newcomer) }
+pub fn Game.moves(self) -> List<Id> {
+  claim result.size == @turns.size and every at, turn in @turns { result[at] == turn.newcomer }
+
+  @turns.map(turn => turn.newcomer)
+}
+
+pub spec fn Game.opening(self) -> Shelves {
+  if @turns.is_empty() { @cupboard.shelves } else { @turns[0].before }
+}
 
 // This is none while the scores are level.
 pub fn Game.leader(self) -> Player? {
@@ -114,10 +122,60 @@ pub fn Game.leader(self) -> Player? {
 
 // Plays the moves in order, and stops at the first that isn't allowed.
 pub fn replay(take cupboard: Cupboard, moves: [Id]) -> Game {
+  claim identical(result.opening(), old cupboard.shelves)
+  claim result.turns.size <= moves.size
+    and every at, turn in result.turns { turn.newcomer == moves[at] }
+  claim if moves.get(result.turns.size) is some(refused) {
+    result.is_over() or result.cupboard.shelves.holds(refused)
+  }
+
   var game = Game(cupboard)
-  for newcomer in moves {
+  for at, newcomer in moves {
+    invariant identical(game.opening(), old cupboard.shelves)
+    invariant game.turns.size == at and every i, turn in game.turns { turn.newcomer == moves[i] }
+
     if not game.play(newcomer) { break }
   }
 
   game
+}
+
+// A turn can only go one way, so a spoiler always comes true.
+pub proof fn a_move_decides_its_turn(one: Turn, other: Turn) {
+  require identical(one.before, other.before)
+  require one.newcomer == other.newcomer and one.player == other.player
+  claim identical(one, other)
+
+  spec start = with_newcomer(one.before, one.newcomer, one.player)
+  spec shorter = min(one.chain.size, other.chain.size)
+  fair_chains_agree(start, one.newcomer, one.chain, other.chain, shorter)
+  prove identical(one.chain[..one.chain.size], one.chain)
+  prove identical(other.chain[..other.chain.size], other.chain)
+
+  // The shorter chain leaves the cupboard settled, so the other has no link to add.
+  prove is_settled(played_out(start, one.chain[..shorter]))
+  prove if shorter < one.chain.size {
+    is_fair_link(played_out(start, one.chain[..shorter]), one.chain[shorter])
+  }
+
+  prove if shorter < other.chain.size {
+    is_fair_link(played_out(start, other.chain[..shorter]), other.chain[shorter])
+  }
+
+  prove one.chain.size == other.chain.size
+  prove identical(one.chain, other.chain)
+}
+
+// So replaying a game's moves gives that game again, as a reload needs. Replaying only the first
+// of them gives the game as it was then, as Undo needs.
+pub proof fn the_moves_decide_the_game(game: Game, again: Game, count: Int) {
+  require identical(game.opening(), again.opening())
+  require 0 <= count <= game.turns.size and count <= again.turns.size
+  require every at in 0..count { game.turns[at].newcomer == again.turns[at].newcomer }
+  claim every at in 0..count { identical(game.turns[at], again.turns[at]) }
+
+  if count > 0 {
+    the_moves_decide_the_game(game, again, count - 1)
+    a_move_decides_its_turn(game.turns[count - 1], again.turns[count - 1])
+  }
 }
