@@ -37,6 +37,8 @@ pub spec fn with_newcomer(shelves: Shelves, newcomer: Id, player: Player) -> She
 
 // How things stand once these links have been followed.
 pub spec fn played_out(start: Shelves, links: [Link]) -> Shelves {
+  claim identical(result.cast, start.cast) and identical(result.owners, start.owners)
+
   if links.is_empty() { return start }
   with_link(played_out(start, links[..links.size - 1]), links[links.size - 1])
 }

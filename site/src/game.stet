@@ -179,3 +179,18 @@ pub proof fn the_moves_decide_the_game(game: Game, again: Game, count: Int) {
     a_move_decides_its_turn(game.turns[count - 1], again.turns[count - 1])
   }
 }
+
+// Each turn takes one piece, so a drawer that starts with ten lasts the whole game.
+pub proof fn the_drawer_lasts(game: Game) {
+  require game.opening().spare_count() >= turn_count
+  claim game.is_over() or not game.cupboard.shelves.is_drawer_empty()
+
+  if not game.turns.is_empty() { each_turn_takes_one(game, game.turns.size - 1) }
+}
+
+proof fn each_turn_takes_one(game: Game, at: Int) {
+  require 0 <= at < game.turns.size
+  claim game.turns[at].after.spare_count() == game.opening().spare_count() - (at + 1)
+
+  if at > 0 { each_turn_takes_one(game, at - 1) }
+}

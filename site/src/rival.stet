@@ -18,7 +18,15 @@ pub Rival is Json
 // other player's household.
 pub data Appraisal { newcomer: Id, value: Int, breakups: Int }
 
-pub fn Rival.choose(self, game: Game) -> Id? { best_of(@appraise_drawer(game))?.newcomer }
+pub fn Rival.choose(self, game: Game) -> Id? {
+  // The game never stalls on the rival's turn.
+  claim terminates
+  claim never panics except ["deep recursion"]  // It goes one call deeper for each turn ahead.
+  claim (result is none) == (game.is_over() or game.cupboard.shelves.is_drawer_empty())
+  claim if result is some(choice) { not game.cupboard.shelves.holds(choice) }
+
+  best_of(@appraise_drawer(game))?.newcomer
+}
 
 // Between equally good newcomers, it picks the one that breaks up more of the other household.
 fn best_of(appraisals: [Appraisal]) -> Appraisal? {

@@ -22,7 +22,18 @@ pub fn Shelves.name(self, id: Id) -> Str { @cast.pieces[id].name }
 
 pub fn Shelves.holds(self, id: Id) -> Bool { @owners[id] is not none }
 
-pub fn Shelves.drawer(self) -> List<Id> { everyone.filter(id => not @holds(id)) }
+pub fn Shelves.drawer(self) -> List<Id> {
+  claim every id: Id { result.has(id) == (@owners[id] is none) }
+  claim result.is_empty() == @is_drawer_empty()
+
+  everyone.filter(id => not @holds(id))
+}
+
+pub spec fn Shelves.is_drawer_empty(self) -> Bool {
+  every id: Id { @owners[id] is not none }
+}
+
+pub spec fn Shelves.spare_count(self) -> Int { @owners.count(owner => owner is none) }
 
 pub fn Shelves.spares(self, kind: Kind) -> List<Id> { @drawer().filter(id => @kind(id) == kind) }
 
