@@ -103,6 +103,8 @@ pub fn Cupboard.introduce(edit self, newcomer: Id, player: Player) -> List<Link>
     invariant follows_the_rules(start, newcomer, chain)
     invariant identical(@shelves, played_out(start, chain))
     invariant seeker == next_seeker(newcomer, chain)
+    invariant chain.size + room_to_trade_up(@shelves, @shelves.kind(newcomer), cast_size)
+      <= cast_size * max_appeal
     decreases room_to_trade_up(@shelves, @shelves.kind(newcomer), cast_size)
 
     found = best_willing(@shelves, seeker) else return chain
@@ -170,7 +172,7 @@ spec fn is_the_only_restless(shelves: Shelves, seeker: Id) -> Bool {
 
 // A chain ends because each link makes one piece of the other kind happier, and none sadder.
 spec fn room_to_trade_up(shelves: Shelves, seeking: Kind, among: Int) -> Int {
-  claim result >= 0
+  claim 0 <= result <= max(among, 0) * max_appeal
 
   if among <= 0 or among > cast_size { return 0 }
   room_to_trade_up(shelves, seeking, among - 1) + longing(shelves, seeking, among - 1)
