@@ -43,7 +43,7 @@ pub spec fn played_out(start: Shelves, links: [Link]) -> Shelves {
   with_link(played_out(start, links[..links.size - 1]), links[links.size - 1])
 }
 
-spec fn with_link(shelves: Shelves, link: Link) -> Shelves {
+pub spec fn with_link(shelves: Shelves, link: Link) -> Shelves {
   var partners = shelves.partners
   if link.jilted is some(jilted) { partners[jilted] = none }
   partners[link.seeker] = link.found
@@ -59,7 +59,7 @@ pub spec fn next_seeker(newcomer: Id, links: [Link]) -> Id? {
 // At each link, the piece whose turn it is gets the best of those who would have it just then.
 pub spec fn follows_the_rules(start: Shelves, newcomer: Id, chain: [Link]) -> Bool {
   every at in 0..chain.size {
-    chain[at].seeker == next_seeker(newcomer, chain[..at])
+    chain[at].seeker == (if at == 0 { some(newcomer) } else { chain[at - 1].jilted })
       and is_fair_link(played_out(start, chain[..at]), chain[at])
   }
 }

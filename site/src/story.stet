@@ -1,5 +1,5 @@
 // Turns a chain of proposals into the beats of an episode.
-import ./cupboard { Link }
+import ./cupboard { Link, are_proper_couples, is_fair_link, next_seeker, played_out, with_link }
 import ./game { Turn }
 import ./pieces { Id }
 import ./shelves { Shelves }
@@ -18,18 +18,48 @@ pub type Scene =
 pub data Beat { scene: Scene, shelves: Shelves }
 
 type Story { shelves: Shelves, beats: List<Beat> = [] }
+  claim every beat in @beats { is_honest(beat.scene, beat.shelves) }
+
+// Nobody on stage has two partners, and what the scene says is true of the rankings.
+spec fn is_honest(scene: Scene, shelves: Shelves) -> Bool {
+  are_proper_couples(shelves) and match scene {
+    :arrives(newcomer) => shelves.holds(newcomer) and shelves.partners[newcomer] is none
+    :refuses(tub, lid, partner) =>
+      shelves.partners[tub] == partner and shelves.cast.prefers(tub, partner, lid)
+    :proposes(lid, tub) => shelves.partners[lid] is none and shelves.is_willing(tub, lid)
+    :trades_up(judge, jilted, better) | :walks_out(judge, jilted, better) =>
+      shelves.cast.prefers(judge, better, jilted)
+    :turns_heads(tub, favorite, _) => shelves.is_willing(favorite, tub)
+    :pairs(lid, tub, _) => shelves.kind(lid) == :lid and shelves.partners[tub] == lid
+    :stays_single(loner) => shelves.partners[loner] is none
+      and every id: Id { not shelves.is_willing(id, loner) }
+  }
+}
 
 pub fn beats_of(turn: Turn) -> List<Beat> {
+  claim result.last() is some(last) and identical(last.shelves, turn.after)
+  claim every beat in result { is_honest(beat.scene, beat.shelves) }
+  claim never panics
+
+  // Only the last link can have a happy ending, so the early return below leaves none out.
+  prove every at in 0..turn.chain.size - 1 { turn.chain[at].jilted is not none } by {
+    prove turn.chain[at + 1].seeker == turn.chain[at].jilted
+  }
+
   var story = Story { shelves: turn.on_arrival() }
   story.show(:arrives(turn.newcomer))
 
   var seeker = turn.newcomer, ex: Id? = none
-  for link in turn.chain {
+  for at, link in turn.chain {
+    invariant identical(story.shelves, played_out(turn.on_arrival(), turn.chain[..at]))
+    invariant seeker == next_seeker(turn.newcomer, turn.chain[..at])
+
     match story.shelves.kind(seeker) {
       :lid => story.lid_finds_tub(link, ex)
       :tub => story.tub_attracts_lid(link)
     }
 
+    prove identical(story.shelves, played_out(turn.on_arrival(), turn.chain[..at + 1]))
     seeker = link.jilted else return story.beats
     ex = link.found
   }
@@ -39,9 +69,17 @@ pub fn beats_of(turn: Turn) -> List<Beat> {
   story.beats
 }
 
-fn Story.show(edit self, take scene: Scene) { @beats.push(Beat { scene, shelves: @shelves }) }
+fn Story.show(edit self, take scene: Scene) {
+  proved require is_honest(scene, @shelves)
+
+  @beats.push(Beat { scene, shelves: @shelves })
+}
 
 fn Story.lid_finds_tub(edit self, link: Link, ex: Id?) {
+  proved require is_fair_link(@shelves, link) and @shelves.kind(link.seeker) == :lid
+  claim identical(@shelves, with_link(old @shelves, link))
+  claim @beats.last() is some(last) and identical(last.shelves, @shelves)
+
   (lid, tub) = (link.seeker, link.found)
   @show_refusals(lid, ex)
   @show(:proposes(lid, tub))
@@ -53,6 +91,9 @@ fn Story.lid_finds_tub(edit self, link: Link, ex: Id?) {
 
 // A dumped lid goes on from its ex, since the tubs above that one had all found someone better.
 fn Story.show_refusals(edit self, lid: Id, ex: Id?) {
+  proved require are_proper_couples(@shelves) and @shelves.partners[lid] is none
+  claim identical(@shelves, old @shelves)
+
   for tub in @shelves.cast.ranking(lid) {
     if not @shelves.holds(tub) { continue }
     if ex is some(former) and not @shelves.cast.prefers(lid, former, tub) { continue }
@@ -63,6 +104,10 @@ fn Story.show_refusals(edit self, lid: Id, ex: Id?) {
 }
 
 fn Story.tub_attracts_lid(edit self, link: Link) {
+  proved require is_fair_link(@shelves, link) and @shelves.kind(link.seeker) == :tub
+  claim identical(@shelves, with_link(old @shelves, link))
+  claim @beats.last() is some(last) and identical(last.shelves, @shelves)
+
   (tub, lid) = (link.seeker, link.found)
   admirers = @shelves.cast.ranking(tub).filter(id => @shelves.is_willing(id, tub))
   @show(:turns_heads(tub, lid, admirers))
