@@ -56,7 +56,11 @@ pub fn Game.player_to_move(self) -> Player {
   if @turns.size % 2 == 0 { :first } else { :second }
 }
 
-pub fn Game.is_over(self) -> Bool { @turns.size == turn_count }
+pub fn Game.is_over(self) -> Bool {
+  claim result == (@turns.size == 2 * 5)  // That's five turns each.
+
+  @turns.size == turn_count
+}
 
 // Returns false if the move isn't allowed.
 pub fn Game.play(edit self, newcomer: Id) -> Bool {

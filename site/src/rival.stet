@@ -44,7 +44,13 @@ pub fn Rival.choose(self, game: Game) -> Id? {
 
 spec fn Rival.secures(self, game: Game, newcomer: Id, goal: Int) -> Bool {
   me = game.player_to_move()
-  turns = min(@turns_ahead, turn_count - game.turns.size)
+  horizon = match self {
+    :kevin => 1
+    :marge => 2
+    :landlady => 4
+  }
+
+  turns = min(horizon, turn_count - game.turns.size)
   @can_force(after_adding(game.cupboard, newcomer, me), me, me.other(), turns - 1, goal)
 }
 

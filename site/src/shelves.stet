@@ -4,6 +4,8 @@ import ./pieces { Cast, Hearts, Id, Kind, Piece, cast_size, everyone }
 pub type Player = first | second
 
 pub fn Player.other(self) -> Player {
+  claim result != self
+
   if self == :first { :second } else { :first }
 }
 
@@ -43,6 +45,15 @@ pub fn Shelves.residents(self, kind: Kind) -> List<Id> {
 
 // Whether the judge is in the cupboard, and prefers the other to its current situation.
 pub fn Shelves.is_willing(self, judge: Id, other: Id) -> Bool {
+  spec beats_its_partner = if @partners[judge] is some(partner) {
+    @cast.prefers(judge, other, partner)
+  } else {
+    true
+  }
+
+  claim result
+    == (@owners[judge] is not none and @cast.can_pair(judge, other) and beats_its_partner)
+
   if not @holds(judge) or not @cast.can_pair(judge, other) { return false }
   current = @partners[judge] else return true
   @cast.prefers(judge, other, current)
