@@ -1,4 +1,6 @@
+import random
 import ./cupboard { Cupboard }
+import ./deal { deal }
 import ./game { replay }
 import ./pieces { Cast, Piece, everyone }
 import ./samples { turn_with }
@@ -48,5 +50,51 @@ fn is_truthful(beat: Beat) -> Bool {
     :pairs(lid, tub, _) => shelves.kind(lid) == :lid and shelves.partners[tub] == lid
     :stays_single(loner) => not everyone.any(id => shelves.is_willing(id, loner))
     :arrives(newcomer) => shelves.holds(newcomer)
+  }
+}
+
+fn real_episodes() -> List<List<Beat>> {
+  List.filled_by(100, at => at + 1).flat_map(number => {
+    var rng = random.new(number)
+    cupboard = deal(number)
+    replay(cupboard, rng.sample(cupboard.shelves.drawer(), 10)).turns.map(beats_of)
+  })
+}
+
+test "a lid asks each tub on its list in turn, and skips none that would have it" {
+  for beats in real_episodes() {
+    shelves = beats[0].shelves
+    :arrives(newcomer) = beats[0].scene else panic("an episode begins with an arrival")
+    if shelves.kind(newcomer) == :tub { continue }
+
+    var seeker = newcomer
+    var to_ask = shelves.cast.ranking(seeker).filter(id => shelves.holds(id))
+    for beat in beats {
+      match beat.scene {
+        :refuses(tub, lid, _) | :proposes(lid, tub) => {
+          next = to_ask.remove(0)
+          expect lid == seeker and tub == next
+        }
+        :trades_up(ex, jilted, _) => {
+          seeker = jilted
+          list = shelves.cast.ranking(seeker).filter(id => shelves.holds(id))
+          at = list.find(ex) else panic("they were a couple")
+          expect list[..at].all(tub => not beat.shelves.is_willing(tub, jilted))
+          to_ask = copy list[at + 1..]
+        }
+        :stays_single(loner) => expect loner == seeker and to_ask.is_empty()
+        else => {}
+      }
+    }
+  }
+}
+
+test "a free tub is admired by just the lids that would have it, and takes the best" {
+  for beats in real_episodes() {
+    for beat in beats {
+      :turns_heads(tub, favorite, admirers) = beat.scene else continue
+      expect admirers.sorted() == everyone.filter(id => beat.shelves.is_willing(id, tub))
+      expect admirers.all(lid => lid == favorite or beat.shelves.cast.prefers(tub, favorite, lid))
+    }
   }
 }
