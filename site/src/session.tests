@@ -1,5 +1,8 @@
-import test_tabs { css, open_tab, wait }
+import test_tabs { BrowserTab, css, open_tab, wait }
+import ./narration { damage, signed, synopsis }
+import ./pieces { everyone }
 import ./playing { drawer, introduce, open_first_cupboard, scores, start_game, status }
+import ./shelves { Shelves }
 
 with test_tabs
 
@@ -77,4 +80,64 @@ test "two tabs play at once without disturbing each other" {
   other.click("Skip")
   expect scores(one) == ["♥18", "♥14"] and scores(other) == ["♥19", "♥11"]
   expect scores(open_tab("/")) == ["♥19", "♥11"]
+}
+
+test "the Undo key does nothing before the first move" {
+  tab = open_first_cupboard()
+  tab.press("ctrl+z")
+  expect scores(tab) == ["♥14", "♥14"] and drawer(tab).size == 12
+}
+
+// No claim says what a view draws, so the tests below compare the page with the proved rules.
+fn expect_on_stage(tab: BrowserTab, expected: Shelves) {
+  expect scores(tab) == Player.all.map(player => "♥{expected.score(player)}")
+  for player in Player.all {
+    household = everyone.filter(id => expected.owners[id] == player)
+    expect tab.texts(css(".name-tag.{player.name}")).sorted()
+      == household.map(id => "{expected.name(id)} ♥{expected.hearts_of(id)}")
+  }
+}
+
+fn expect_on_page(tab: BrowserTab, model: Game) {
+  expect_on_stage(tab, model.cupboard.shelves)
+  expect tab.texts(css(".recap p")).reversed() == model.turns.map(turn => synopsis(turn).join(" "))
+}
+
+test "spoilers, the rival's moves, reruns, a reload and Undo all keep to the rules" {
+  set_time_limit(120s)
+  opponent = each(Rival.kevin, Rival.marge, Rival.landlady)
+  tab = open_first_cupboard()
+  start_game(tab, opponent.title, "3900")
+  var model = Game(deal(3900)), history = List<Game>()
+  for _ in 0..3 {
+    history.push(model)
+    turn = model.foresee(model.cupboard.shelves.drawer()[2]) else panic("it's in the drawer")
+    name = turn.after.name(turn.newcomer)
+    tab.click(name)
+    (yours, theirs) = (signed(turn.gain(:first)), signed(turn.gain(:second)))
+    expect status(tab) == "{damage(turn)} You {yours}, {opponent.title} {theirs}."
+    tab.click("Introduce {name}")
+    tab.click("Skip")
+    expect model.play(turn.newcomer)
+    expect_on_page(tab, model)
+
+    wait(2500ms)
+    tab.click("Skip")
+    expect model.play(opponent.choose(model) else panic("it's the rival's turn"))
+    expect_on_page(tab, model)
+  }
+
+  for at, turn in model.turns {
+    tab.click("Rewatch episode {at + 1}")
+    expect_on_stage(tab, turn.on_arrival())
+    tab.click("Skip")
+  }
+
+  expect_on_page(tab, model)
+  tab.reload()
+  expect_on_page(tab, model)
+  for earlier in reverse history {
+    tab.click("Undo")
+    expect_on_page(tab, earlier)
+  }
 }
