@@ -100,9 +100,13 @@ pub fn Cupboard.introduce(edit self, newcomer: Id, player: Player) -> List<Link>
     // Any two who would elope include the seeker, so all is settled once it runs out of options.
     invariant are_proper_couples(@shelves) and is_the_only_restless(@shelves, seeker)
     invariant @shelves.kind(seeker) == @shelves.kind(newcomer)
+
+    // The links so far were fair, and lead to where things stand now.
     invariant follows_the_rules(start, newcomer, chain)
     invariant identical(@shelves, played_out(start, chain))
     invariant seeker == next_seeker(newcomer, chain)
+
+    // Each link uses up some room, so the chain can't outgrow its list.
     invariant chain.size + room_to_trade_up(@shelves, @shelves.kind(newcomer), cast_size)
       <= cast_size * max_appeal
     decreases room_to_trade_up(@shelves, @shelves.kind(newcomer), cast_size)
@@ -206,10 +210,7 @@ pub proof fn fair_chains_agree(
   require 0 <= count <= one.size and count <= other.size
   claim identical(one[..count], other[..count])
 
-  if count > 0 {
-    fair_chains_agree(start, newcomer, one, other, count - 1)
-    prove identical(one[count - 1], other[count - 1])
-  }
+  if count > 0 { fair_chains_agree(start, newcomer, one, other, count - 1) }
 }
 
 // The same rules from a player's side, without the helpers that the chain itself uses.

@@ -135,7 +135,6 @@ pub fn replay(take cupboard: Cupboard, moves: [Id]) -> Game {
 
   var game = Game(cupboard)
   for at, newcomer in moves {
-    invariant identical(game.opening(), old cupboard.shelves)
     invariant game.turns.size == at and every i, turn in game.turns { turn.newcomer == moves[i] }
 
     if not game.play(newcomer) { break }
@@ -153,8 +152,6 @@ pub proof fn a_move_decides_its_turn(one: Turn, other: Turn) {
   spec start = with_newcomer(one.before, one.newcomer, one.player)
   spec shorter = min(one.chain.size, other.chain.size)
   fair_chains_agree(start, one.newcomer, one.chain, other.chain, shorter)
-  prove identical(one.chain[..one.chain.size], one.chain)
-  prove identical(other.chain[..other.chain.size], other.chain)
 
   // The shorter chain leaves the cupboard settled, so the other has no link to add.
   prove is_settled(played_out(start, one.chain[..shorter]))
@@ -165,9 +162,6 @@ pub proof fn a_move_decides_its_turn(one: Turn, other: Turn) {
   prove if shorter < other.chain.size {
     is_fair_link(played_out(start, other.chain[..shorter]), other.chain[shorter])
   }
-
-  prove one.chain.size == other.chain.size
-  prove identical(one.chain, other.chain)
 }
 
 // So replaying a game's moves gives that game again, as a reload needs. Replaying only the first

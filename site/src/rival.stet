@@ -150,6 +150,7 @@ fn Rival.outlook(self, cupboard: Cupboard, me: Player, mover: Player, turns: Int
   best else @judge(cupboard.shelves, me)
 }
 
+// Minimax gives the highest goal that the rival can force.
 proof fn outlook_is_exact(
   rival: Rival,
   cupboard: Cupboard,

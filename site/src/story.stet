@@ -42,9 +42,7 @@ pub fn beats_of(turn: Turn) -> List<Beat> {
   claim never panics
 
   // Only the last link can have a happy ending, so the early return below leaves none out.
-  prove every at in 0..turn.chain.size - 1 { turn.chain[at].jilted is not none } by {
-    prove turn.chain[at + 1].seeker == turn.chain[at].jilted
-  }
+  prove every at in 0..turn.chain.size - 1 { turn.chain[at].jilted is not none }
 
   var story = Story { shelves: turn.on_arrival() }
   story.show(:arrives(turn.newcomer))
@@ -59,7 +57,6 @@ pub fn beats_of(turn: Turn) -> List<Beat> {
       :tub => story.tub_attracts_lid(link)
     }
 
-    prove identical(story.shelves, played_out(turn.on_arrival(), turn.chain[..at + 1]))
     seeker = link.jilted else return story.beats
     ex = link.found
   }
