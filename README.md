@@ -13,7 +13,7 @@ It needs Node 22.15 or later. Stet's pages are experimental, and this one has on
 
 Pick a piece from the drawer, and press **Introduce**. Pick any piece to read its ranking. While **Spoilers** is on, arrows show the whole chain before you commit to it. Turn that off to work it out from the rankings.
 
-**New game** offers a friend on the same screen, or one of three rivals. Kevin only tries to lower your score. Aunt Marge plays for the lead and looks two turns ahead, and the Landlady looks four. Between equally good moves, each picks the one that breaks up more of your couples.
+**New game** offers a friend on the same screen, or one of three rivals. Kevin only tries to lower your score. Aunt Marge plays for the lead and looks two turns ahead, and the Landlady looks four. Between equally good moves, each picks the one that breaks up more of the couples that you have now.
 
 The browser keeps one game, which is the one that changed last. An address such as `?deal=7` always gives the same pieces. **Rules** lists the keys.
 
@@ -33,21 +33,27 @@ The brief left two things open.
 
 These hold for any 20 pieces, added in any order.
 
-- Between turns, no lid and tub in the cupboard both prefer each other to what they have.
-- Nobody has two partners, and every couple is a lid and a tub that are both in the cupboard.
-- Every chain ends. It adds just the newcomer, and changes nobody else's owner.
-- A ranking has no ties, lists just the possible partners, and never puts fewer hearts above more.
-- The players alternate, for ten turns at most. A move is refused only if the game is over or the piece is already in, and then it changes nothing.
-- The function with which a rival scores a cupboard is only ever given a settled one. Of its appraisals, the rival picks the best.
+- **Rankings.** A piece gives the hearts that the rules say. Its ranking lists each possible partner once, by hearts, then size, then position in the cast.
+- **The cupboard.** Between turns, no lid and tub in it both prefer each other to what they have. Nobody has two partners, and every couple is a lid and a tub that are both in the cupboard and have something in common.
+- **Chains.** Every chain ends. At each link, the newcomer or the piece that was just jilted gets the best of those who would have it.
+- **Turns.** The cupboards before and after a turn are both settled, and its newcomer and chain lead from one to exactly the other. Each turn starts where the last ended, and the latest ends at the cupboard as it is now. A turn that's foreseen for a spoiler is the one that the move then gives.
+- **Moves.** The players alternate, for five turns each. A move is refused just when the game is over or the piece is already in, and then it changes nothing. Otherwise it adds that piece for that player, and changes no other owner and no earlier turn.
+- **Replays.** A replay makes its moves in order, up to the first that's refused. From the same cupboard, the same moves give the same turns.
+- **Scores.** A score is the sum of the hearts that a player's paired pieces have for their partners. The winner has the higher score, and level scores are a draw.
+- **Rivals.** Unless the game is over or the drawer is empty, a rival always picks a piece from the drawer, and a drawer that starts with ten or more lasts the game. No other piece makes that rival sure of a better result, over its one, two or four turns. It only ever asks for the score of a settled cupboard.
+- **Episodes.** An episode ends where its turn does, and nobody in it ever has two partners. Whoever refuses, trades up or walks out really does prefer the other piece, and a piece is left single only if nobody will have it.
+
+The proofs cover pieces, shelves, cupboard, game, rival and story, and suppose that memory and the stack don't run out. No claim covers the dealing, the page's state, or what a view draws.
 
 ## What's only tested
 
-- The hearts that a piece gives, the scores and the winner, against answers worked out by hand.
-- That the chain reaches the right stable couples, against a textbook version of Gale and Shapley's algorithm.
-- The rivals' look ahead, against playing the moves out.
-- That a deal starts level, on a sample of deals.
-- That an episode is true to the rankings, and ends where its turn does.
-- What the page shows and does: rankings, tags, captions, spoilers, recaps, Undo, saving, keys, and tags that don't overlap on a phone. The music is only tested not to fail.
+- **Deals.** All 9,999 start level, with twelve pieces in the drawer and the cast in alphabetical order. Checksums pin every one, since saves and links hold only its number. That runs as native code, and a few deals are checked in the page too.
+- **Which stable couples a chain reaches,** against a textbook version of Gale and Shapley's algorithm, after every turn, with lids and tubs in any order.
+- **A rival's tie-break.** It's proved to take the higher count of your couples, but the counting is only tested.
+- **That an episode leaves out no proposal or admirer,** and the words of its captions, dialogue, recaps and awards, with their gains and counts of breakups.
+- **What the page shows and does:** rankings, tags, spoilers, the rival's turn, recaps, reruns, Undo, saving, keys, and tags that don't overlap on a phone. The music is only tested not to fail.
+
+A save and a link are checked as they're read. A save that can't be read, or a number that isn't a deal's, is ignored.
 
 ## The code
 
