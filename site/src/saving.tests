@@ -1,5 +1,6 @@
-import test_tabs { wait }
-import ./playing { drawer, introduce, open_first_cupboard, scores }
+import random
+import test_tabs { BrowserTab, css, open_tab, wait }
+import ./playing { drawer, introduce, open_first_cupboard, scores, start_game }
 
 with test_tabs
 
@@ -11,4 +12,33 @@ test "a move in a friend's cupboard leaves your own game as it was" {
   introduce(tab, "Ada")
   tab.back()
   expect drawer(tab).size == 10 and scores(tab) == ["♥18", "♥11"]
+}
+
+// Who is playing, and the moves so far.
+fn game_in(tab: BrowserTab) -> List<Text> { tab.texts(css(".household b, .recap b")) }
+
+// Takes a turn, takes one back or starts over, and lets the episodes and the rival finish.
+fn change_game(tab: BrowserTab, cupboard: Int, edit rng: random.Rng) {
+  spares = drawer(tab)
+  match rng.below(6) {
+    0 => start_game(tab, ["Kevin", "A friend"][rng.below(2)], "{cupboard}")
+    1 | 2 if spares.size < 12 => tab.click("Undo")
+    _ if spares.size == 2 => tab.click("Undo")
+    else => introduce(tab, spares[rng.below(spares.size)])
+  }
+
+  wait(5m)
+}
+
+test "each cupboard's game stays as it was left, whatever is played in the others" {
+  set_time_limit(120s)
+  var rng = random.new(each(0..4)), left = Map<Int, List<Text>>()
+  tab = open_tab("/")
+  for _ in 0..12 {
+    cupboard = 1 + rng.below(3)
+    tab.visit("/?deal={cupboard}")
+    if left.get(cupboard) is some(game) { expect game_in(tab) == game }
+    change_game(tab, cupboard, edit rng)
+    left[cupboard] = game_in(tab)
+  }
 }
