@@ -15,7 +15,7 @@ Pick a piece from the drawer, and press **Introduce**. Pick any piece to read it
 
 **New game** offers a friend on the same screen, or one of three rivals. Kevin only tries to lower your score. Aunt Marge plays for the lead and looks two turns ahead, and the Landlady looks four. Between equally good moves, each picks the one that breaks up more of the couples that you have now.
 
-The browser keeps one game, which is the one that changed last. An address such as `?deal=7` always gives the same pieces. **Rules** lists the keys.
+The browser keeps a game for each cupboard, and opens the one that changed last. An address such as `?deal=7` always gives the same pieces, with your game there if you have one. **Rules** lists the keys.
 
 ## The rules
 
@@ -42,8 +42,9 @@ These hold for any 20 pieces, added in any order.
 - **Scores.** A score is the sum of the hearts that a player's paired pieces have for their partners. The winner has the higher score, and level scores are a draw.
 - **Rivals.** Unless the game is over or the drawer is empty, a rival always picks a piece from the drawer, and a drawer that starts with ten or more lasts the game. No other piece makes that rival sure of a better result, over its one, two or four turns. It only ever asks for the score of a settled cupboard.
 - **Episodes.** An episode ends where its turn does, and nobody in it ever has two partners. Whoever refuses, trades up or walks out really does prefer the other piece, and a piece is left single only if nobody will have it.
+- **Saves.** Putting a game in the archive keeps it as the latest, and changes no other cupboard's game.
 
-The proofs cover pieces, shelves, cupboard, game, rival and story, and suppose that memory and the stack don't run out. No claim covers the dealing, the page's state, or what a view draws.
+The proofs cover pieces, shelves, cupboard, game, rival, story and archive, and suppose that memory and the stack don't run out. No claim covers the dealing, the page's state, or what a view draws.
 
 ## What's only tested
 
@@ -61,7 +62,7 @@ It's all in site/src, with each file's tests and styles beside it.
 
 | Part | Files |
 |-|-|
-| The rules, which have no vars or views | pieces, shelves, **cupboard** (the chain and its proof), game, deal, rival |
+| The rules, which have no vars or views | pieces, shelves, **cupboard** (the chain and its proof), game, deal, rival, archive |
 | The script | story, dialogue, narration, gossip, awards |
 | The state | session, theater, saving, settings, keys |
 | The cupboard's drawing and sound | stage, staging, directing, resident, figures, faces, scenery, effects, spoilers, sound |

@@ -42,3 +42,24 @@ test "each cupboard's game stays as it was left, whatever is played in the other
     left[cupboard] = game_in(tab)
   }
 }
+
+test "the one game that the first version saved goes on, and joins the others" {
+  tab = open_tab("/")
+  tab.store(:local, "game", `{"deal_number":1,"moves":[10]}`)
+  tab.visit("/?deal=9999")
+  introduce(tab, "Ada")
+  expect tab.stored(:local, "games")
+    == `{"games":[{"deal_number":9999,"moves":[0]},{"deal_number":1,"moves":[10]}]}`
+  tab.visit("/?deal=1")
+  expect game_in(tab) == ["Player 1", "Player 2", "1. Player 1 added Khalid"]
+}
+
+test "games that can't be read are put aside, and play goes on" {
+  tab = open_first_cupboard()
+  damaged = `{"games":[{"deal_number":1,"rival":null,"moves":[99]}]}`
+  tab.store(:local, "games", damaged)
+  tab.reload()
+  introduce(tab, "Khalid")
+  tab.reload()
+  expect drawer(tab).size == 11 and tab.stored(:local, "games.unread") == damaged
+}

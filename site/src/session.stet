@@ -1,10 +1,11 @@
 // The game that's being played, and everything that changes it.
 import router
+import ./archive { SavedGame }
 import ./deal { DealNumber, deal }
 import ./game { Game, Turn, replay }
 import ./pieces { Id }
 import ./rival { Rival }
-import ./saving { SavedGame }
+import ./saving
 import ./settings
 import ./shelves { Player }
 import ./theater
