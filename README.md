@@ -15,7 +15,7 @@ Pick a piece from the drawer, and press **Introduce**. Pick any piece to read it
 
 **New game** offers a friend on the same screen, or one of three rivals. Kevin only tries to lower your score. Aunt Marge plays for the lead and looks two turns ahead, and the Landlady looks four. Between equally good moves, each picks the one that breaks up more of the couples that you have now.
 
-The browser keeps a game for each cupboard, and opens the one that changed last. An address such as `?deal=7` always gives the same pieces, with your game there if you have one. **Rules** lists the keys.
+The browser keeps a game for each cupboard, and opens the one that changed last. An address such as `?deal=7` always gives the same pieces, with your game there if you have one. **New game** also lists the games that you left unfinished, and warns before it replaces one. **Rules** lists the keys.
 
 ## The rules
 

@@ -1,5 +1,6 @@
 // The dialog in which to choose an opponent and a cupboard.
 import widgets/dialog
+import ./archive { SavedGame }
 import ./deal { DealNumber }
 import ./rival { Rival }
 import ./saving { random_deal }
@@ -14,6 +15,8 @@ table blurb(rival: Rival) -> Str {
 pub view NewGame(on.close) {
   var rival = session.rival
   var number: DealNumber? = random_deal()
+  live unfinished = saving.archive.unfinished()
+  live elsewhere = @unfinished.filter(game => game.deal_number != session.deal_number)
 
   fn start() {
     chosen = @number else return
@@ -43,12 +46,35 @@ pub view NewGame(on.close) {
         <input aria-label="Cupboard number" inputmode="numeric" required value={edit @number}/>
         <small>"Enter {session.deal_number} to have the same pieces again."</small>
       </label>
+      if @unfinished.any(game => game.deal_number == @number) {
+        <p role="status">"This will replace your unfinished game in that cupboard."</p>
+      }
+      if not @elsewhere.is_empty() {
+        <details>
+          <summary>"Or go back to an unfinished game"</summary>
+          for game in @elsewhere key game.deal_number {
+            <button
+              type="button"
+              on.click={
+                session.open(game)
+                on.close()
+              }
+            >
+              {label(game)}
+            </button>
+          }
+        </details>
+      }
       <footer>
         <button type="button" on.click={on.close()}>"Cancel"</button>
         <button class="primary">"Open the cupboard"</button>
       </footer>
     </form>
   </dialog.Dialog>
+}
+
+fn label(game: SavedGame) -> Text {
+  "Cupboard {game.deal_number} with {game.rival?.title else "a friend"}, episode {game.moves.size + 1}"
 }
 
 view Opponent(title: Str, about: Str, is_chosen: Bool, on.choose) {

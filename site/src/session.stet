@@ -73,13 +73,17 @@ fn play(newcomer: Id) {
 }
 
 pub fn start(number: DealNumber, opponent: Rival?) {
-  @deal_number = number
-  @rival = opponent
-  @game = Game(deal(number))
+  open(SavedGame { deal_number: number, rival: opponent, moves: [] })
+}
+
+pub fn open(saved: SavedGame) {
+  @deal_number = saved.deal_number
+  @rival = saved.rival
+  @game = replay(deal(saved.deal_number), saved.moves)
   after_change()
 
   // Otherwise a reload would go back to the cupboard that was linked to.
-  if router.query("deal") is not none { router.replace("?deal={number}") }
+  if router.query("deal") is not none { router.replace("?deal={@deal_number}") }
 }
 
 // Goes back to the last choice that a person made.
@@ -103,6 +107,7 @@ pub fn rewatch(episode: Int) {
 
 task take_rivals_turn {
   run while @phase == :rummaging
+  restart on @game  // Another game may be opened in which it's also the rival's turn.
 
   opponent = @rival else return
   for id in @shelves.spares(:lid) + @shelves.spares(:tub) {

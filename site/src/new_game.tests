@@ -1,0 +1,35 @@
+import test_tabs { css, wait }
+import ./playing { drawer, introduce, open_first_cupboard, scores, start_game }
+
+with test_tabs
+
+const go_back = "Or go back to an unfinished game"
+
+test "you can go back to a game that you left, and its rival goes on from there" {
+  tab = open_first_cupboard()
+  introduce(tab, "Khalid")
+  start_game(tab, "Aunt Marge", "9999")
+  introduce(tab, "Ada")
+  tab.click("Skip")
+  wait(each(0s, 1500ms, 5m))  // Aunt Marge may have her hand on a piece.
+  tab.click("New game")
+  tab.click(go_back)
+  expect tab.texts(css("details button")) == ["Cupboard 1 with Kevin, episode 2"]
+  tab.click("Cupboard 1 with Kevin, episode 2")
+  expect scores(tab) == ["♥18", "♥14"]
+  wait(5m)
+  if each(true, false) { tab.reload() }
+  expect tab.texts(css(".recap b")) == ["2. Kevin added Ada", "1. You added Khalid"]
+}
+
+test "the dialog warns before it replaces an unfinished game" {
+  warning = "This will replace your unfinished game in that cupboard."
+  tab = open_first_cupboard()
+  introduce(tab, "Khalid")
+  tab.click("New game")
+  expect not tab.is_visible(warning) and not tab.is_visible(go_back)
+  tab.type("Cupboard number", "1")
+  expect tab.is_visible(warning)
+  tab.click("Open the cupboard")
+  expect drawer(tab).size == 12
+}
