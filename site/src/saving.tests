@@ -63,3 +63,19 @@ test "games that can't be read are put aside, and play goes on" {
   tab.reload()
   expect drawer(tab).size == 11 and tab.stored(:local, "games.unread") == damaged
 }
+
+test "the rival in a tab that you left behind doesn't erase the turns you've taken since" {
+  behind = open_first_cupboard()
+  introduce(behind, "Khalid")
+  behind.click("Pause")
+  ahead = open_first_cupboard()
+  wait(1m)
+  introduce(ahead, "Jarvis")
+  wait(2m)
+  game = game_in(ahead)
+
+  behind.click("Resume")
+  wait(2m)
+  ahead.reload()
+  expect drawer(ahead).size == 8 and game_in(ahead) == game
+}
