@@ -79,3 +79,34 @@ test "the rival in a tab that you left behind doesn't erase the turns you've tak
   ahead.reload()
   expect drawer(ahead).size == 8 and game_in(ahead) == game
 }
+
+test "among three tabs, a game is changed only from one that shows it as it stands" {
+  set_time_limit(120s)
+  var rng = random.new(each(0..4))
+  tabs = List.filled_by(3, _ => open_first_cupboard())
+  var standing = game_in(tabs[0]), stale_changes = 0
+  for _ in 0..10 {
+    tab = tabs[rng.below(3)]
+    (before, spares) = (game_in(tab), drawer(tab))
+    if spares.size == 2 or (spares.size < 12 and rng.below(3) == 0) {
+      tab.click("Undo")
+    } else {
+      introduce(tab, spares[rng.below(spares.size)])
+    }
+
+    wait(2m)
+    if before == standing {
+      expect game_in(tab) != standing
+      standing = game_in(tab)
+    } else {
+      expect game_in(tab) == standing
+      stale_changes += 1
+    }
+
+    visitor = open_first_cupboard()
+    expect game_in(visitor) == standing
+    visitor.close()
+  }
+
+  expect stale_changes > 0
+}
