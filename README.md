@@ -15,7 +15,7 @@ Pick a piece from the drawer, and press **Introduce**. Pick any piece to read it
 
 **New game** offers a friend on the same screen, or one of three rivals. Kevin only tries to lower your score. Aunt Marge plays for the lead and looks two turns ahead, and the Landlady looks four. Between equally good moves, each picks the one that breaks up more of the couples that you have now.
 
-The browser keeps a game for each cupboard, and opens the one that changed last. An address such as `?deal=7` always gives the same pieces, with your game there if you have one. **New game** also lists the games that you left unfinished, and warns before it replaces one. **Rules** lists the keys.
+The browser keeps a game for each cupboard, and opens the one that changed last. An address such as `?deal=7` always gives the same pieces, with your game there if you have one. **New game** also lists the games that you left unfinished, and warns before it replaces one. If a game has gone on in another tab, a move or an Undo in this one isn't made, and the page catches up and says so. **Rules** lists the keys.
 
 ## The rules
 
@@ -42,7 +42,7 @@ These hold for any 20 pieces, added in any order.
 - **Scores.** A score is the sum of the hearts that a player's paired pieces have for their partners. The winner has the higher score, and level scores are a draw.
 - **Rivals.** Unless the game is over or the drawer is empty, a rival always picks a piece from the drawer, and a drawer that starts with ten or more lasts the game. No other piece makes that rival sure of a better result, over its one, two or four turns. It only ever asks for the score of a settled cupboard.
 - **Episodes.** An episode ends where its turn does, and nobody in it ever has two partners. Whoever refuses, trades up or walks out really does prefer the other piece, and a piece is left single only if nobody will have it.
-- **Saves.** Putting a game in the archive keeps it as the latest, and changes no other cupboard's game.
+- **Saves.** Putting a game in the archive changes no other cupboard's game. It's kept, as the latest, just when its cupboard has no game or has the one that the tab says it last saw. Otherwise nothing changes. That a tab says so truly is only tested.
 
 The proofs cover pieces, shelves, cupboard, game, rival, story and archive, and suppose that memory and the stack don't run out. No claim covers the dealing, the page's state, or what a view draws.
 

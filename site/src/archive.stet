@@ -27,8 +27,17 @@ pub fn Archive.unfinished(self) -> List<SavedGame> {
   @games.filter(game => 0 < game.moves.size < turn_count)
 }
 
-pub fn Archive.keep(edit self, game: SavedGame) {
-  claim @find(game.deal_number) == game and @latest() == game
+// `seen` is the cupboard's game as the caller last knew it. Returns the game that's there now.
+pub fn Archive.keep(edit self, game: SavedGame, seen: SavedGame?) -> SavedGame {
+  claim @find(game.deal_number) == result
+
+  // A game is only replaced by someone who has seen it as it stands.
+  spec standing = old @find(game.deal_number)
+  claim if standing is none or standing == seen {
+    result == game and @latest() == game
+  } else {
+    identical(self, old self)
+  }
 
   // Playing in one cupboard never costs anyone their game in another.
   claim every other: DealNumber {
@@ -36,8 +45,10 @@ pub fn Archive.keep(edit self, game: SavedGame) {
   }
 
   if @games.find_where(it => it.deal_number == game.deal_number) is some(at) {
+    if @games[at] != seen { return @games[at] }
     _ = @games.remove(at)
   }
 
   @games.insert(0, game)
+  game
 }

@@ -56,7 +56,7 @@ pub view NewGame(on.close) {
             <button
               type="button"
               on.click={
-                session.open(game)
+                session.resume(game)
                 on.close()
               }
             >

@@ -11,7 +11,10 @@ live slot = storage.slot("games", Archive(@single.found))
 
 pub live archive = @slot.value
 
-pub fn save(game: SavedGame) { @slot.change(it => it.keep(game)) }
+// If another tab has changed the game since it was `seen`, this returns that tab's game instead.
+pub fn save(game: SavedGame, seen: SavedGame?) -> SavedGame {
+  @slot.change(it => it.keep(game, seen))
+}
 
 // The latest game goes on, unless the address asks for another cupboard, as "?deal=7" does.
 pub fn load() -> SavedGame {

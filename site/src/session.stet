@@ -1,5 +1,6 @@
 // The game that's being played, and everything that changes it.
 import router
+import widgets/toasts
 import ./archive { SavedGame }
 import ./deal { DealNumber, deal }
 import ./game { Game, Turn, replay }
@@ -12,10 +13,12 @@ import ./theater
 
 const rummage_time = 110ms
 
-var resumed = saving.load()
-pub var deal_number = @resumed.deal_number
-pub var rival = @resumed.rival
-pub var game = replay(deal(@deal_number), @resumed.moves)
+// The saved game, as this tab last read or wrote it.
+var last_seen = saving.load()
+
+pub var deal_number = @last_seen.deal_number
+pub var rival = @last_seen.rival
+pub var game = replay(deal(@deal_number), @last_seen.moves)
 pub var selected: Id? = none
 var touched: Id? = none
 
@@ -68,36 +71,51 @@ pub fn introduce_selected() {
 
 fn play(newcomer: Id) {
   if not @game.play(newcomer) { return }
-  after_change()
+  @selected = none
   theater.show(@game.turns[@game.turns.size - 1], @game.turns.size)
+  save(@last_seen)
 }
 
 pub fn start(number: DealNumber, opponent: Rival?) {
   open(SavedGame { deal_number: number, rival: opponent, moves: [] })
+  save(saving.archive.find(number))
 }
 
-pub fn open(saved: SavedGame) {
-  @deal_number = saved.deal_number
-  @rival = saved.rival
-  @game = replay(deal(saved.deal_number), saved.moves)
-  after_change()
-
-  // Otherwise a reload would go back to the cupboard that was linked to.
-  if router.query("deal") is not none { router.replace("?deal={@deal_number}") }
+pub fn resume(saved: SavedGame) {
+  open(saved)
+  save(saved)
 }
 
 // Goes back to the last choice that a person made.
 pub fn undo() {
   if @game.turns.is_empty() { return }
   count = if @rival is not none and @game.player_to_move() == :first { 2 } else { 1 }
-  @game = replay(deal(@deal_number), @game.moves()[..@game.turns.size - count])
-  after_change()
+  moves = @game.moves()[..@game.turns.size - count]
+  open(SavedGame { deal_number: @deal_number, rival: @rival, moves })
+  save(@last_seen)
 }
 
-fn after_change() {
-  theater.stop()
+fn open(saved: SavedGame) {
+  @deal_number = saved.deal_number
+  @rival = saved.rival
+  @game = replay(deal(saved.deal_number), saved.moves)
   @selected = none
-  saving.save(SavedGame { deal_number: @deal_number, rival: @rival, moves: @game.moves() })
+  theater.stop()
+
+  // Otherwise a reload would go back to the cupboard that was linked to.
+  if router.query("deal") is not none { router.replace("?deal={@deal_number}") }
+}
+
+// If another tab has changed the game since it was `seen`, this one gives way and catches up.
+fn save(seen: SavedGame?) {
+  mine = SavedGame { deal_number: @deal_number, rival: @rival, moves: @game.moves() }
+  standing = saving.save(mine, seen)
+  if standing != mine {
+    open(standing)
+    toasts.show("This game went on in another tab. Here's how it stands now.")
+  }
+
+  @last_seen = standing
 }
 
 // Episodes are numbered from 1.

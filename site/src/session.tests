@@ -1,4 +1,4 @@
-import test_tabs { BrowserTab, css, open_tab, wait }
+import test_tabs { BrowserTab, becomes_true, css, open_tab, wait }
 import ./narration { damage, signed, synopsis }
 import ./pieces { everyone }
 import ./playing { drawer, introduce, open_first_cupboard, scores, start_game, status }
@@ -73,13 +73,41 @@ test "a damaged save is played only as far as it's legal" {
 }
 
 test "two tabs play at once without disturbing each other" {
-  (one, other) = (open_first_cupboard(), open_first_cupboard())
-  introduce(one, "Khalid")
+  (one, other) = (open_tab("/?deal=5"), open_first_cupboard())
+  introduce(one, "Ada")
   introduce(other, "Jarvis")
   one.click("Skip")
   other.click("Skip")
-  expect scores(one) == ["♥18", "♥14"] and scores(other) == ["♥19", "♥11"]
+  expect scores(one) == ["♥17", "♥11"] and scores(other) == ["♥19", "♥11"]
   expect scores(open_tab("/")) == ["♥19", "♥11"]
+}
+
+test "if two tabs move in one game, the second catches up and says why" {
+  notice = "This game went on in another tab. Here's how it stands now."
+  (one, other) = (open_first_cupboard(), open_first_cupboard())
+  introduce(one, "Khalid")
+  introduce(other, "Jarvis")
+  expect scores(other) == ["♥18", "♥14"] and other.is_visible(notice)
+
+  // Both rivals then make the same move, which is no clash, so the later one's episode airs too.
+  expect becomes_true(1m, () => status(one) == "Enter Ada, a small square yellow lid.")
+  expect not one.is_visible(notice)
+  wait(2m)
+  expect drawer(one).size == 10 and drawer(other) == drawer(one)
+}
+
+test "a game goes on when the browser has no room to save it" {
+  tab = open_first_cupboard()
+  introduce(tab, "Khalid")
+  tab.set_storage_full(true)
+  wait(2m)
+  introduce(tab, "Jarvis")
+  wait(2m)
+  expect drawer(tab).size == 8 and tab.is_visible("Your changes couldn't be saved on this device.")
+  tab.set_storage_full(false)
+  tab.click("Undo")
+  tab.reload()
+  expect drawer(tab).size == 10
 }
 
 test "the Undo key does nothing before the first move" {
