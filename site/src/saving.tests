@@ -110,3 +110,19 @@ test "among three tabs, a game is changed only from one that shows it as it stan
 
   expect stale_changes > 0
 }
+
+test "a reload on a first visit doesn't deal another cupboard" {
+  tab = open_tab("/")
+  tags = tab.texts(css(".name-tag"))
+  tab.reload()
+  expect tab.texts(css(".name-tag")) == tags
+}
+
+test "a reload doesn't swap your game for another tab's" {
+  (mine, other) = (open_tab("/"), open_tab("/"))
+  start_game(mine, "A friend", "1")
+  introduce(mine, "Khalid")
+  start_game(other, "Aunt Marge", "2")
+  mine.reload()
+  expect game_in(mine) == ["Player 1", "Player 2", "1. Player 1 added Khalid"]
+}
