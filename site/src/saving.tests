@@ -126,3 +126,18 @@ test "a reload doesn't swap your game for another tab's" {
   mine.reload()
   expect game_in(mine) == ["Player 1", "Player 2", "1. Player 1 added Khalid"]
 }
+
+test "a reload keeps the cupboard and its moves, however they came and whatever other tabs do" {
+  set_time_limit(120s)
+  address = each("/", "/?deal=soup", "/?deal=7")
+  var rng = random.new(each(0..2))
+  (tab, other) = (open_tab(address), open_tab("/?deal=8"))
+  for step in 0..4 {
+    change_game(other, 8, edit rng)
+    (tags, moves) = (tab.texts(css(".name-tag")), tab.texts(css(".recap b")))
+    tab.reload()
+    expect tab.texts(css(".name-tag")) == tags and tab.texts(css(".recap b")) == moves
+    if step == 1 { start_game(tab, "Kevin", "9") }
+    change_game(tab, 10 + step, edit rng)
+  }
+}
