@@ -15,7 +15,7 @@ Pick a piece from the drawer, and press **Introduce**. Pick any piece to read it
 
 **New game** offers a friend on the same screen, or one of three rivals. Kevin only tries to lower your score. Aunt Marge plays for the lead and looks two turns ahead, and the Landlady looks four. Between equally good moves, each picks the one that breaks up more of the couples that you have now.
 
-The browser keeps a game for each cupboard, and opens the one that changed last. An address such as `?deal=7` always gives the same pieces, with your game there if you have one. **New game** also lists the games that you left unfinished, and warns before it replaces one. If a game has gone on in another tab, a move or an Undo in this one isn't made, and the page catches up and says so. **Rules** lists the keys.
+The browser keeps a game for each cupboard, and a new tab opens the one that changed last. A reload stays in its own cupboard. An address such as `?deal=7` always gives the same pieces, with your game there if you have one. **New game** also lists the games that you left unfinished, and warns before it replaces one. If a game has gone on in another tab, a move or an Undo in this one isn't made, and the page catches up and says so. **Rules** lists the keys.
 
 ## The rules
 

@@ -8,6 +8,7 @@ import ./deal { DealNumber, deal_count }
 // The page's first version kept a single game here. It's only read, to start the archive off.
 live single = storage.slot("game", SavedGame { deal_number: 1, rival: :kevin, moves: [] })
 live slot = storage.slot("games", Archive(@single.found))
+live tabs_deal = storage.slot<DealNumber?>("cupboard", none, area: :session)
 
 pub live archive = @slot.value
 
@@ -16,12 +17,18 @@ pub fn save(game: SavedGame, seen: SavedGame?) -> SavedGame {
   @slot.change(it => it.keep(game, seen))
 }
 
-// The latest game goes on, unless the address asks for another cupboard, as "?deal=7" does.
+// An address such as "?deal=7" names the cupboard. Otherwise a tab stays in the one that it had,
+// and a new tab goes on with the latest game.
 pub fn load() -> SavedGame {
   latest = @archive.latest()
-  number = linked_deal() else latest?.deal_number else random_deal()
+  number = linked_deal() else @tabs_deal.value else latest?.deal_number else random_deal()
   rival = if latest is some(game) { game.rival } else { :kevin }
   @archive.find(number) else SavedGame { deal_number: number, rival, moves: [] }
+}
+
+// Makes this the cupboard that a reload opens.
+pub fn stay_in(number: DealNumber) {
+  if linked_deal() is none { @tabs_deal.set(number) } else { router.replace("?deal={number}") }
 }
 
 fn linked_deal() -> DealNumber? { DealNumber.of(try router.query("deal")?.to_int()) }

@@ -1,5 +1,4 @@
 // The game that's being played, and everything that changes it.
-import router
 import widgets/toasts
 import ./archive { SavedGame }
 import ./deal { DealNumber, deal }
@@ -81,7 +80,7 @@ pub fn start(number: DealNumber, opponent: Rival?) {
   save(saving.archive.find(number))
 }
 
-pub fn resume(saved: SavedGame) {
+pub fn resume(take saved: SavedGame) {
   open(saved)
   save(saved)
 }
@@ -101,9 +100,6 @@ fn open(saved: SavedGame) {
   @game = replay(deal(saved.deal_number), saved.moves)
   @selected = none
   theater.stop()
-
-  // Otherwise a reload would go back to the cupboard that was linked to.
-  if router.query("deal") is not none { router.replace("?deal={@deal_number}") }
 }
 
 // If another tab has changed the game since it was `seen`, this one gives way and catches up.
@@ -121,6 +117,12 @@ fn save(seen: SavedGame?) {
 // Episodes are numbered from 1.
 pub fn rewatch(episode: Int) {
   if @game.turns.get(episode - 1) is some(turn) { theater.show(turn, episode, is_repeat: true) }
+}
+
+task remember_cupboard {
+  restart on @deal_number
+
+  saving.stay_in(@deal_number)
 }
 
 task take_rivals_turn {
