@@ -1,4 +1,4 @@
-import test_tabs { css }
+import test_tabs { BrowserTab, css, open_tab, wait }
 import ./playing { open_first_cupboard, scores, status }
 
 with test_tabs
@@ -33,4 +33,21 @@ test "with spoilers off, nothing is given away, even after a reload" {
   tab.click("Jarvis")
   expect status(tab) == "Will Jarvis find love? The lists have all the clues."
   expect tab.count(css(".arrow")) == 0 and not tab.has_text(css(".cupboard"), "→")
+}
+
+fn expect_clear_numbers(tab: BrowserTab) {
+  wait(1s)  // The pieces slide to their places.
+  numbers = tab.bounding_boxes(css(".arrows circle"))
+  tags = tab.bounding_boxes(css(".name-tag rect"))
+  for at, number in numbers {
+    expect not (tags + numbers[..at]).any(other => other.overlaps(number))
+  }
+}
+
+test "the number on an arrow isn't hidden behind a name tag" {
+  tab = open_tab("/?deal=12")
+  tab.resize(390, 800)
+  tab.click("Lottie")
+  expect tab.texts(css(".arrows text")) == ["1", "2", "3"]
+  expect_clear_numbers(tab)
 }
