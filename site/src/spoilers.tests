@@ -1,5 +1,6 @@
+import random
 import test_tabs { BrowserTab, css, open_tab, wait }
-import ./playing { open_first_cupboard, scores, status }
+import ./playing { drawer, introduce, open_first_cupboard, scores, start_game, status }
 
 with test_tabs
 
@@ -50,4 +51,24 @@ test "the number on an arrow isn't hidden behind a name tag" {
   tab.click("Lottie")
   expect tab.texts(css(".arrows text")) == ["1", "2", "3"]
   expect_clear_numbers(tab)
+}
+
+test "all through a game, each arrow's number is clear of the tags and the other numbers" {
+  set_time_limit(120s)
+  width = each(360, 1280)
+  var rng = random.new(width)
+  tab = open_first_cupboard()
+  tab.resize(width, 800)
+  tab.set_reduced_motion(true)
+  start_game(tab, "A friend", "{1 + rng.below(9999)}")
+  for _ in 0..10 {
+    names = rng.sample(drawer(tab), 3)
+    for name in names {
+      tab.click(name)
+      if tab.count(css(".arrow")) > 0 { expect_clear_numbers(tab) }
+    }
+
+    introduce(tab, names[0])
+    tab.click("Skip")
+  }
 }
