@@ -1,10 +1,10 @@
 // One piece in the cupboard, and its name tag.
 import ./faces { Mood }
-import ./figures { Lid, Tub, radius }
+import ./figures { Lid, Tub }
 import ./pieces { Id }
 import ./session
 import ./shelves { Shelves }
-import ./staging { Actor }
+import ./staging { Actor, Patch, tag_of }
 
 pub view Resident(actor: Actor, shelves: Shelves) {
   is_planned = session.plan?.newcomer == actor.id
@@ -46,30 +46,20 @@ fn label(shelves: Shelves, id: Id) -> Text {
   "{who}, with {shelves.name(partner)} for {shelves.hearts_of(id).with_noun("heart", "hearts")}"
 }
 
-// A tag is stuck to the edge of the shelf, except that a seated lid has its own overhead.
 pub view NameTag(actor: Actor, shelves: Shelves) {
-  piece = shelves.piece(actor.id)
   owner = shelves.owners[actor.id] else return
-  now = shelves.hearts_of(actor.id)
-  later = session.spoiler?.after.hearts_of(actor.id) else now
-  hearts = if later == now { "♥{now}" } else { "♥{now}→{later}" }
-  width = 20.0 + 8.5 * F64(piece.name.size) + 12.0 * F64(hearts.char_count())
-  y = match piece.kind {
-    :tub => 16.0
-    :lid if actor.is_seated => -min(0.62 * radius(piece.size) + 9.0, 36.0)
-    :lid if actor.is_squeezed_in => 1.22 * radius(piece.size) - 7.0
-    :lid => 1.22 * radius(piece.size) + 16.0
-  }
+  tag = tag_of(actor, shelves, session.spoiler?.after.hearts_of(actor.id))
+  Patch { center, width, height } = tag.patch
 
   <g
     class="name-tag {owner.name}"
     role="presentation"
     class.in-shadow={actor.is_in_shadow}
     class.selected={session.selected == actor.id}
-    style.translate="{actor.at.x}px {actor.at.y + y}px"
+    style.translate="{center.x}px {center.y}px"
     on.click={session.select(actor.id)}
   >
-    <rect x={-width / 2.0} y="-10.5" width={width} height="21" rx="4"/>
-    <text y="5">"{piece.name} "<tspan>{hearts}</tspan></text>
+    <rect x={-width / 2.0} y={-height / 2.0} width={width} height={height} rx="4"/>
+    <text y="5">"{shelves.name(actor.id)} "<tspan>{tag.hearts}</tspan></text>
   </g>
 }

@@ -1,5 +1,8 @@
 import random
 import test_tabs { BrowserTab, css, open_tab, wait }
+import ./deal { deal }
+import ./game { Game }
+import ./staging { actors }
 import ./playing { drawer, introduce, open_first_cupboard, scores, start_game, status }
 
 with test_tabs
@@ -70,5 +73,33 @@ test "all through a game, each arrow's number is clear of the tags and the other
 
     introduce(tab, names[0])
     tab.click("Skip")
+  }
+}
+
+fn expect_room_for_the_numbers(game: Game, turn: Turn, layout: Layout) {
+  shelves = turn.on_arrival()
+  placed = actors(shelves, game.moves() + [turn.newcomer], layout)
+  var taken = placed.map(actor => tag_of(actor, shelves, turn.after.hearts_of(actor.id)).patch)
+  for step in steps(turn, placed, layout) {
+    expect layout.fits(step.badge) and not taken.any(other => other.crowds(step.badge))
+    taken.push(step.badge)
+
+    (x, y) = (step.badge.center.x, step.badge.center.y)
+    along = List.filled_by(101, percent => step.curve.point_at(F64(percent) / 100.0))
+    expect along.any(point => (point.x - x).hypot(point.y - y) < 31.0)
+  }
+}
+
+test "in every spoiler of many games, each number finds room on its arrow or close by" {
+  for number in 1..=100 {
+    var game = Game(deal(number)), rng = random.new(number)
+    while not game.is_over() {
+      spares = game.cupboard.shelves.drawer()
+      for turn in spares.filter_map(id => game.foresee(id)) {
+        for layout in Layout.all { expect_room_for_the_numbers(game, turn, layout) }
+      }
+
+      expect game.play(spares[rng.below(spares.size)])
+    }
   }
 }

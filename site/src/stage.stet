@@ -41,7 +41,7 @@ pub view Stage() {
       for actor in @placed { <Resident actor={actor} shelves={@shelves}/> }
       if theater.beat is some(current) { <Effects beat={current} placed={@placed}/> }
       if session.spoiler is some(turn) {
-        <Arrows key={turn.newcomer} turn={turn} placed={@placed}/>
+        <Arrows key={turn.newcomer} turn={turn} placed={@placed} layout={@layout}/>
       }
       if session.phase == :over { <Confetti layout={@layout}/> }
       // The tags come last, so that nothing hides them.

@@ -1,7 +1,7 @@
 // Where each piece stands, and the face that it makes.
 import ./faces { Mood }
 import ./figures { radius, rim_height }
-import ./pieces { Id }
+import ./pieces { Hearts, Id }
 import ./shelves { Shelves }
 
 // Single lids have the top shelf, which is number 0, and tubs have those below it.
@@ -18,6 +18,20 @@ pub fn shelf_y(shelf: Int) -> F64 { 150.0 + F64(shelf) * shelf_spacing }
 pub fn Layout.height(self) -> F64 { shelf_y(@tub_shelves) + 28.0 }
 
 pub data Point { x: F64, y: F64 }
+
+// The room that a tag or a number takes up.
+pub data Patch { center: Point, width: F64, height: F64 }
+
+// There has to be room between them for their outlines.
+pub fn Patch.crowds(self, other: Patch) -> Bool {
+  (@center.x - other.center.x).abs() < (@width + other.width) / 2.0 + 2.0
+    and (@center.y - other.center.y).abs() < (@height + other.height) / 2.0 + 2.0
+}
+
+pub fn Layout.fits(self, patch: Patch) -> Bool {
+  patch.width / 2.0 <= patch.center.x <= @width - patch.width / 2.0
+    and patch.height / 2.0 <= patch.center.y <= @height() - patch.height / 2.0
+}
 
 pub data Actor {
   key id: Id,
@@ -83,6 +97,26 @@ fn seated(shelves: Shelves, lid: Id, tub: Actor) -> Point {
 
 pub fn standing(shelves: Shelves, lid: Id, feet: Point) -> Point {
   Point { x: feet.x, y: feet.y - 1.22 * radius(shelves.piece(lid).size) }
+}
+
+pub data Tag { hearts: Text, patch: Patch }
+
+// A tag is stuck to the edge of the shelf, except that a seated lid has its own overhead. `later`
+// is how many hearts a spoiler says that the piece will have.
+pub fn tag_of(actor: Actor, shelves: Shelves, later: Hearts?) -> Tag {
+  piece = shelves.piece(actor.id)
+  now = shelves.hearts_of(actor.id)
+  hearts = if later is some(then) and then != now { "♥{now}→{then}" } else { "♥{now}" }
+  width = 20.0 + 8.5 * F64(piece.name.size) + 12.0 * F64(hearts.char_count())
+  drop = match piece.kind {
+    :tub => 16.0
+    :lid if actor.is_seated => -min(0.62 * radius(piece.size) + 9.0, 36.0)
+    :lid if actor.is_squeezed_in => 1.22 * radius(piece.size) - 7.0
+    :lid => 1.22 * radius(piece.size) + 16.0
+  }
+
+  center = Point { x: actor.at.x, y: actor.at.y + drop }
+  Tag { hearts, patch: Patch { center, width, height: 21.0 } }
 }
 
 pub fn everyday_mood(shelves: Shelves, id: Id) -> Mood {
