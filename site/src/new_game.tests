@@ -33,3 +33,9 @@ test "the dialog warns before it replaces an unfinished game" {
   tab.click("Open the cupboard")
   expect drawer(tab).size == 12
 }
+
+test "a number that isn't a cupboard's is answered with those that are" {
+  tab = open_first_cupboard()
+  start_game(tab, "Kevin", each("0", "-1", "10000"))
+  expect tab.is_visible("Choose a number from 1 to 9999.")
+}
