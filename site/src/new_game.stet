@@ -18,14 +18,14 @@ pub view NewGame(on.close) {
   live unfinished = saving.archive.unfinished()
   live elsewhere = @unfinished.filter(game => game.deal_number != session.deal_number)
 
-  fn start() {
-    chosen = @number else return
-    session.start(chosen, @rival)
+  fn start(cupboard: DealNumber) {
+    session.start(cupboard, @rival)
     on.close()
   }
 
   <dialog.Dialog aria-label="Choose a game" on.close={on.close()}>
-    <form on.submit={start()}>
+    // allow(unchecked-edit): The number starts as a random one, and not as a saved one.
+    <form on.submit={start(form)}>
       <h2>"Who shares your kitchen?"</h2>
       for choice in Rival.all {
         <Opponent
@@ -43,7 +43,13 @@ pub view NewGame(on.close) {
       />
       <label>
         "Cupboard number"
-        <input aria-label="Cupboard number" inputmode="numeric" required value={edit @number}/>
+        <input
+          name="cupboard"
+          aria-label="Cupboard number"
+          inputmode="numeric"
+          required
+          value={edit @number}
+        />
         <small>"Enter {session.deal_number} to have the same pieces again."</small>
       </label>
       if @unfinished.any(game => game.deal_number == @number) {
