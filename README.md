@@ -40,8 +40,8 @@ These hold for any 20 pieces, added in any order.
 - **Moves.** The players alternate, for five turns each. A move is refused just when the game is over or the piece is already in, and then it changes nothing. Otherwise it adds that piece for that player, and changes no other owner and no earlier turn.
 - **Replays.** A replay makes its moves in order, up to the first that's refused. From the same cupboard, the same moves give the same turns.
 - **Scores.** A score is the sum of the hearts that a player's paired pieces have for their partners. The winner has the higher score, and level scores are a draw.
-- **Rivals.** Unless the game is over or the drawer is empty, a rival always picks a piece from the drawer, and a drawer that starts with ten or more lasts the game. No other piece makes that rival sure of a better result, over its one, two or four turns. It only ever asks for the score of a settled cupboard.
-- **Episodes.** An episode ends where its turn does, and nobody in it ever has two partners. Whoever refuses, trades up or walks out really does prefer the other piece, and a piece is left single only if nobody will have it.
+- **Rivals.** Unless the game is over or the drawer is empty, a rival always picks a piece from the drawer, and a drawer that starts with ten or more lasts the game. No other piece makes that rival sure of a better result, over its one, two or four turns, and each turn that it imagines follows the rules. It only ever asks for the score of a settled cupboard.
+- **Episodes.** An episode shows every breakup and new couple of its chain, in order, and no others. It ends where its turn does, and nobody in it ever has two partners. Whoever refuses, trades up or walks out really does prefer the other piece, and a piece is left single only if nobody will have it.
 - **Saves.** Putting a game in the archive changes no other cupboard's game. It's kept, as the latest, just when its cupboard has no game or has the one that the tab says it last saw. Otherwise nothing changes. That a tab says so truly is only tested.
 
 The proofs cover pieces, shelves, cupboard, game, rival, story and archive, and suppose that memory and the stack don't run out. No claim covers the dealing, the page's state, or what a view draws.
@@ -50,8 +50,8 @@ The proofs cover pieces, shelves, cupboard, game, rival, story and archive, and 
 
 - **Deals.** All 9,999 start level, with twelve pieces in the drawer and the cast in alphabetical order. Checksums pin every one, since saves and links hold only its number. That runs as native code, and a few deals are checked in the page too.
 - **Which stable couples a chain reaches,** against a textbook version of Gale and Shapley's algorithm, after every turn, with lids and tubs in any order.
-- **A rival's tie-break.** It's proved to take the higher count of your couples, but the counting is only tested.
-- **That an episode leaves out no proposal or admirer,** and the words of its captions, dialogue, recaps and awards, with their gains and counts of breakups.
+- **A rival's tie-break:** both the count of your couples, and that its choice goes by that count.
+- **That an episode leaves out no proposal, refusal or admirer,** and the words of its captions, dialogue, recaps and awards, with their gains and counts of breakups.
 - **What the page shows and does:** rankings, tags, spoilers, the rival's turn, recaps, reruns, Undo, saving, keys, and tags that don't overlap on a phone. The music is only tested not to fail.
 
 A save and a link are checked as they're read. A save that can't be read, or a number that isn't a deal's, is ignored.

@@ -1,6 +1,6 @@
 // How the page picks its newcomer.
 import json { Json }
-import ./cupboard { Cupboard, Link, is_settled, with_newcomer }
+import ./cupboard { Cupboard, Link, follows_the_rules, is_settled, played_out, with_newcomer }
 import ./game { Game, turn_count }
 import ./pieces { Id }
 import ./shelves { Player, Shelves }
@@ -181,6 +181,13 @@ fn after_adding(take cupboard: Cupboard, newcomer: Id, player: Player) -> Cupboa
   claim terminates
   claim never panics
   claim result.shelves.owners == with_newcomer(old cupboard.shelves, newcomer, player).owners
+
+  // The rival's claims look ahead with this too, so it has to be the turn that the rules give.
+  spec start = with_newcomer(old cupboard.shelves, newcomer, player)
+  claim any chain: List<Link> {
+    follows_the_rules(start, newcomer, chain)
+      and identical(result.shelves, played_out(start, chain))
+  }
 
   _ = cupboard.introduce(newcomer, player)
   cupboard

@@ -114,3 +114,17 @@ test "the count of your couples is right on every turn of many games" {
     }
   }
 }
+
+test "no piece that's as good as a rival's choice would split more of your couples" {
+  rival = each(Rival.kevin, Rival.marge, Rival.landlady)
+  for number in 1..=30 {
+    cupboard = deal(number)
+    game = replay(cupboard, cupboard.shelves.drawer()[..1 + 2 * (number % 5)])
+    choice = rival.choose(game) else panic("it's the rival's turn")
+    appraisals = rival.appraise_drawer(game)
+    best = appraisals.map(it => it.value).max()
+    for equal in appraisals.filter(it => it.value == best) {
+      expect your_couples_split(game, equal.newcomer) <= your_couples_split(game, choice)
+    }
+  }
+}

@@ -1,7 +1,7 @@
 // Turns a chain of proposals into the beats of an episode.
 import ./cupboard { Link, are_proper_couples, is_fair_link, next_seeker, played_out, with_link }
 import ./game { Turn }
-import ./pieces { Id }
+import ./pieces { Cast, Id }
 import ./shelves { Shelves }
 
 pub type Scene =
@@ -36,10 +36,43 @@ spec fn is_honest(scene: Scene, shelves: Shelves) -> Bool {
   }
 }
 
+// Who gets together, and who is left for it, as the audience sees it or as a chain has it.
+type News = breakup(leaver: Id, jilted: Id, better: Id) | couple(lid: Id, tub: Id, jilted: Id?)
+
+spec fn news_in(scene: Scene) -> [News] {
+  match scene {
+    :trades_up(leaver, jilted, better) | :walks_out(leaver, jilted, better) => [
+      :breakup(leaver, jilted, better),
+    ]
+    :pairs(lid, tub, jilted) => [:couple(lid, tub, jilted)]
+    else => []
+  }
+}
+
+spec fn news_shown(beats: [Beat]) -> [News] { beats.flat_map(beat => news_in(beat.scene)) }
+
+spec fn news_of(link: Link, cast: Cast) -> [News] {
+  Link { seeker, found, jilted } = link
+  couple: News = if cast.pieces[seeker].kind == :lid {
+    :couple(seeker, found, jilted)
+  } else {
+    :couple(found, seeker, jilted)
+  }
+
+  breakup_in(link) + [couple]
+}
+
+spec fn breakup_in(link: Link) -> [News] {
+  if link.jilted is some(jilted) { [:breakup(link.found, jilted, link.seeker)] } else { [] }
+}
+
 pub fn beats_of(turn: Turn) -> List<Beat> {
   claim result.last() is some(last) and identical(last.shelves, turn.after)
   claim every beat in result { is_honest(beat.scene, beat.shelves) }
   claim never panics
+
+  // It shows every breakup and new couple of the chain, in order, and invents none.
+  claim news_shown(result) == turn.chain.flat_map(link => news_of(link, turn.before.cast))
 
   // Only the last link can have a happy ending, so the early return below leaves none out.
   prove every at in 0..turn.chain.size - 1 { turn.chain[at].jilted is not none }
@@ -51,6 +84,8 @@ pub fn beats_of(turn: Turn) -> List<Beat> {
   for at, link in turn.chain {
     invariant identical(story.shelves, played_out(turn.on_arrival(), turn.chain[..at]))
     invariant seeker == next_seeker(turn.newcomer, turn.chain[..at])
+    invariant news_shown(story.beats)
+      == turn.chain[..at].flat_map(it => news_of(it, turn.before.cast))
 
     match story.shelves.kind(seeker) {
       :lid => story.lid_finds_tub(link, ex)
@@ -68,6 +103,9 @@ pub fn beats_of(turn: Turn) -> List<Beat> {
 
 fn Story.show(edit self, take scene: Scene) {
   proved require is_honest(scene, @shelves)
+  claim identical(@shelves, old @shelves)
+  claim @beats.last() is some(last) and identical(last.shelves, @shelves)
+  claim news_shown(@beats) == news_shown(old @beats) + news_in(scene)
 
   @beats.push(Beat { scene, shelves: @shelves })
 }
@@ -76,12 +114,15 @@ fn Story.lid_finds_tub(edit self, link: Link, ex: Id?) {
   proved require is_fair_link(@shelves, link) and @shelves.kind(link.seeker) == :lid
   claim identical(@shelves, with_link(old @shelves, link))
   claim @beats.last() is some(last) and identical(last.shelves, @shelves)
+  claim news_shown(@beats) == news_shown(old @beats) + news_of(link, @shelves.cast)
 
   (lid, tub) = (link.seeker, link.found)
   @show_refusals(lid, ex)
   @show(:proposes(lid, tub))
+  prove news_shown(@beats) == news_shown(old @beats)
   @shelves.separate(tub)
   if link.jilted is some(jilted) { @show(:trades_up(tub, jilted, lid)) }
+  prove news_shown(@beats) == news_shown(old @beats) + breakup_in(link)
   @shelves.join(lid, tub)
   @show(:pairs(lid, tub, link.jilted))
 }
@@ -90,6 +131,7 @@ fn Story.lid_finds_tub(edit self, link: Link, ex: Id?) {
 fn Story.show_refusals(edit self, lid: Id, ex: Id?) {
   proved require are_proper_couples(@shelves) and @shelves.partners[lid] is none
   claim identical(@shelves, old @shelves)
+  claim news_shown(@beats) == news_shown(old @beats)
 
   for tub in @shelves.cast.ranking(lid) {
     if not @shelves.holds(tub) { continue }
@@ -104,6 +146,7 @@ fn Story.tub_attracts_lid(edit self, link: Link) {
   proved require is_fair_link(@shelves, link) and @shelves.kind(link.seeker) == :tub
   claim identical(@shelves, with_link(old @shelves, link))
   claim @beats.last() is some(last) and identical(last.shelves, @shelves)
+  claim news_shown(@beats) == news_shown(old @beats) + news_of(link, @shelves.cast)
 
   (tub, lid) = (link.seeker, link.found)
   admirers = @shelves.cast.ranking(tub).filter(id => @shelves.is_willing(id, tub))
@@ -111,6 +154,7 @@ fn Story.tub_attracts_lid(edit self, link: Link) {
   @shelves.separate(lid)
   if link.jilted is some(jilted) { @show(:walks_out(lid, jilted, tub)) }
   @show(:proposes(lid, tub))
+  prove news_shown(@beats) == news_shown(old @beats) + breakup_in(link)
   @shelves.join(lid, tub)
   @show(:pairs(lid, tub, link.jilted))
 }
