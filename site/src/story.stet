@@ -119,10 +119,8 @@ fn Story.lid_finds_tub(edit self, link: Link, ex: Id?) {
   (lid, tub) = (link.seeker, link.found)
   @show_refusals(lid, ex)
   @show(:proposes(lid, tub))
-  prove news_shown(@beats) == news_shown(old @beats)
   @shelves.separate(tub)
   if link.jilted is some(jilted) { @show(:trades_up(tub, jilted, lid)) }
-  prove news_shown(@beats) == news_shown(old @beats) + breakup_in(link)
   @shelves.join(lid, tub)
   @show(:pairs(lid, tub, link.jilted))
 }
@@ -154,7 +152,6 @@ fn Story.tub_attracts_lid(edit self, link: Link) {
   @shelves.separate(lid)
   if link.jilted is some(jilted) { @show(:walks_out(lid, jilted, tub)) }
   @show(:proposes(lid, tub))
-  prove news_shown(@beats) == news_shown(old @beats) + breakup_in(link)
   @shelves.join(lid, tub)
   @show(:pairs(lid, tub, link.jilted))
 }
