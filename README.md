@@ -9,25 +9,29 @@ A dish soap opera in ten episodes. You and a rival take turns adding a lid or a 
 
 It needs Node 22.15 or later. Stet's pages are experimental, and this one has only been tried in Chromium.
 
+## Questions for the owner
+
+The brief leaves these open. Each says what the page does today.
+
+- **What does a new tub do?** If only single lids proposed, a paired lid could be left wanting the new tub, which the brief forbids. So a free tub gets the best of the lids that would rather have it. That lid walks out and then proposes, which frees its old tub in turn. The other reading is that every lid proposes afresh after each turn, which gives different couples after about 6% of turns.
+- **What is a paired piece worth?** It scores its hearts for its partner. The other reading is one point for each, but in trial games of that kind, most of those between good players were draws.
+- **Must a rival break up your household whenever it can?** It goes by the scores, and only counts breakups in a tie. So on 16% to 25% of the turns when it could split a couple of yours, it doesn't. It could put breakups first, but a breakup often raises your score.
+- **Should Undo have a Redo?** It has none, so a turn that's taken back has to be played again by hand.
+
 ## Playing
 
 Pick a piece from the drawer, and press **Introduce**. Pick any piece to read its ranking. While **Spoilers** is on, arrows show the whole chain before you commit to it. Turn that off to work it out from the rankings.
 
-**New game** offers a friend on the same screen, or one of three rivals. Kevin only tries to lower your score. Aunt Marge plays for the lead and looks two turns ahead, and the Landlady looks four. Between equally good moves, each picks the one that breaks up more of the couples that you have now.
+**New game** offers a friend on the same screen, or one of three rivals. Kevin only tries to lower your score. Aunt Marge plays for the lead and looks two turns ahead, and the Landlady looks four. Between equally good moves, each picks the one that breaks up more of the couples that you have now. **Rules** lists the keys.
 
-The browser keeps a game for each cupboard, and a new tab opens the one that changed last. A reload stays in its own cupboard. An address such as `?deal=7` always gives the same pieces, with your game there if you have one. **New game** also lists the games that you left unfinished, and warns before it replaces one. If a game has gone on in another tab, a move or an Undo in this one isn't made, and the page catches up and says so. **Rules** lists the keys.
+The browser keeps a game for each cupboard, and a new tab opens the one that changed last. A reload stays in its own cupboard. An address such as `?deal=7` always gives the same pieces, with your game there if you have one. **New game** also lists the games that you left unfinished, and warns before it replaces one. If a game has gone on in another tab, a move or an Undo in this one isn't made, and the page catches up and says so.
 
 ## The rules
 
 - Every piece ranks those of the other kind by hearts. It gives 4, 2 and 1 for sharing its size, shape and color, in its own order of priority. A tie goes to the nearer size, and then to the earlier name. Two pieces with nothing in common never pair.
-- A single lid proposes down its list, and a tub trades up whenever it can.
+- A single lid proposes down its list, and a tub trades up whenever it can. A free tub gets the best of the lids that would rather have it.
 - After every turn, no lid and tub both prefer each other to what they have, and each has one partner at most.
 - A rival judges a newcomer only after its whole chain has settled.
-
-The brief left two things open.
-
-- **What does a new tub do?** If only single lids proposed, a paired lid could be left wanting the new tub, which the third rule forbids. So a free tub gets the best of the lids that would rather have it. That lid walks out and then proposes, which frees its old tub in turn.
-- **What is a paired piece worth?** It scores its hearts for its partner. In trial games with one point for each, most of those between good players were draws.
 
 ## What's proved
 
@@ -52,9 +56,9 @@ The proofs cover pieces, shelves, cupboard, game, rival, story and archive, and 
 - **Which stable couples a chain reaches,** against a textbook version of Gale and Shapley's algorithm, after every turn, with lids and tubs in any order.
 - **A rival's tie-break:** both the count of your couples, and that its choice goes by that count.
 - **That an episode leaves out no proposal, refusal or admirer,** and the words of its captions, dialogue, recaps and awards, with their gains and counts of breakups.
-- **What the page shows and does:** rankings, tags, spoilers, the rival's turn, recaps, reruns, Undo, saving, keys, and tags that don't overlap on a phone. The music is only tested not to fail.
+- **What the page shows and does:** rankings, tags, spoilers, the rival's turn, recaps, reruns, Undo, saving and reloading in several tabs, keys, and that tags and a spoiler's numbers don't overlap. The music is only tested not to fail.
 
-A save and a link are checked as they're read. A save that can't be read, or a number that isn't a deal's, is ignored.
+A save and a link are checked as they're read. A number that isn't a deal's is ignored. If any saved game can't be read, the page opens without them all, and the next save puts their text aside as `games.unread`. A browser has no lock on its storage, so if two tabs save within a few milliseconds, one of those changes can be lost. One that's killed can lose its last minute of saves.
 
 ## The code
 
