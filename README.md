@@ -15,7 +15,7 @@ The brief leaves these open. Each says what the page does today.
 
 - **What does a new tub do?** If only single lids proposed, a paired lid could be left wanting the new tub, which the brief forbids. So a free tub gets the best of the lids that would rather have it. That lid walks out and then proposes, which frees its old tub in turn. The other reading is that every lid proposes afresh after each turn, which gives different couples after about 6% of turns.
 - **What is a paired piece worth?** It scores its hearts for its partner. The other reading is one point for each, but in trial games of that kind, most of those between good players were draws.
-- **Must a rival break up your household whenever it can?** It goes by the scores, and only counts breakups in a tie. So on 16% to 25% of the turns when it could split a couple of yours, it doesn't. It could put breakups first, but a breakup often raises your score.
+- **Must a rival break up your household whenever it can?** It goes by the scores, and only counts breakups in a tie. So on 16% to 25% of the turns when it could split a couple of yours, it doesn't. It could put breakups first, but a breakup can raise your score.
 - **Should Undo have a Redo?** It has none, so a turn that's taken back has to be played again by hand.
 
 ## Playing
