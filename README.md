@@ -9,15 +9,6 @@ A dish soap opera in ten episodes. You and a rival take turns adding a lid or a 
 
 It needs Node 22.15 or later. Stet's pages are experimental, and this one has only been tried in Chromium.
 
-## Questions for the owner
-
-The brief leaves these open. Each says what the page does today.
-
-- **What does a new tub do?** If only single lids proposed, a paired lid could be left wanting the new tub, which the brief forbids. So a free tub gets the best of the lids that would rather have it. That lid walks out and then proposes, which frees its old tub in turn. The other reading is that every lid proposes afresh after each turn, which gives different couples after about 6% of turns.
-- **What is a paired piece worth?** It scores its hearts for its partner. The other reading is one point for each, but in trial games of that kind, most of those between good players were draws.
-- **Must a rival break up your household whenever it can?** It goes by the scores, and only counts breakups in a tie. So on 16% to 25% of the turns when it could split a couple of yours, it doesn't. It could put breakups first, but a breakup can raise your score.
-- **Should Undo have a Redo?** It has none, so a turn that's taken back has to be played again by hand.
-
 ## Playing
 
 Pick a piece from the drawer, and press **Introduce**. Pick any piece to read its ranking. While **Spoilers** is on, arrows show the whole chain before you commit to it. Turn that off to work it out from the rankings.
@@ -29,9 +20,23 @@ The browser keeps a game for each cupboard, and a new tab opens the one that cha
 ## The rules
 
 - Every piece ranks those of the other kind by hearts. It gives 4, 2 and 1 for sharing its size, shape and color, in its own order of priority. A tie goes to the nearer size, and then to the earlier name. Two pieces with nothing in common never pair.
-- A single lid proposes down its list, and a tub trades up whenever it can. A free tub gets the best of the lids that would rather have it.
+- A single lid proposes down its list, and a tub trades up whenever it can.
+- A new tub takes the best of the lids that would rather have it, and so does any tub that's left free. The other lids don't propose afresh.
 - After every turn, no lid and tub both prefer each other to what they have, and each has one partner at most.
-- A rival judges a newcomer only after its whole chain has settled.
+- A paired piece scores the hearts that it has for its partner, and a single one scores nothing.
+- A rival judges a newcomer only after its whole chain has settled. It goes by the score first, and counts breakups only in a tie, so it may pass up a chance to split a couple of yours.
+
+## Hindsight
+
+The closing credits of every finished game offer **Hindsight**. It has a row for each episode that a person chose, with the piece played, the best piece, and the margin of each.
+
+- A piece's **margin** is the chooser's final hearts minus the other household's, if they add it and then play as well as possible to the end. It's exact. A rival answers just as it really would, and a friend is taken to play perfectly.
+- The **best piece** has the highest margin. If the piece played ties for that, the row just praises it. Any other tie goes to the earlier name.
+- Whoever didn't win is told their **last chance**, which is the last episode in which they had a piece with a winning margin. Failing that, a loser is told the last with a drawing one. A winner is told how many of their choices were best.
+- **What if?** plays the ending that follows a better piece, as a dream sequence. People add their best pieces, and a rival answers as itself. **Wake up** returns to the real ending.
+- **Play from here** asks first, and then takes the real game back to just before that choice, as enough presses of Undo would.
+
+Three things always hold. Following the best pieces gives exactly the margin that's named (at least that, against a friend), and no other play is sure of more. Reading Hindsight or watching a dream never changes a saved game. Every dreamed turn obeys the same rules as a real one.
 
 ## What's proved
 
