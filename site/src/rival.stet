@@ -83,7 +83,7 @@ spec fn Rival.can_force(
 }
 
 // Between equally good newcomers, it picks the one that breaks up more of the other household.
-fn best_of(appraisals: [Appraisal]) -> Appraisal? {
+pub fn best_of(appraisals: [Appraisal]) -> Appraisal? {
   claim (result is none) == appraisals.is_empty()
   claim if result is some(best) {
     appraisals.has(best) and every other in appraisals {
@@ -130,7 +130,7 @@ fn Rival.appraise_drawer(self, game: Game) -> List<Appraisal> {
 }
 
 // A couple that only formed during this chain doesn't count.
-fn breaks_up(link: Link, before: Shelves, household: Player) -> Bool {
+pub fn breaks_up(link: Link, before: Shelves, household: Player) -> Bool {
   jilted = link.jilted else return false
   before.partners[link.found] == jilted
     and (before.owners[jilted] == household or before.owners[link.found] == household)
