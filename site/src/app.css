@@ -21,6 +21,11 @@ aside { grid-area: aside; display: flex; flex-direction: column; gap: 12px; outl
 
 .dresser { align-self: start; grid-area: dresser; border-radius: 18px; background: var(--paint); box-shadow: 0 5px 0 var(--paint-shade), 0 14px 28px #6b431f44 }
 
+/* The cupboard stays in sight while a long Hindsight is read beside it. */
+@media (width >= 960px) {
+  main:has(:global(.hindsight)) .dresser { position: sticky; top: 12px }
+}
+
 @media (width < 1100px) {
   hgroup p { display: none }
 }

@@ -4,10 +4,12 @@ import ./drawer { Drawer }
 import ./finale { Finale }
 import ./guide { Welcome }
 import ./keys
+import ./looking_back
 import ./profile { Profile }
 import ./prompt { Prompt }
 import ./recap { Recap }
 import ./scoreboard { Scoreboard }
+import ./second_thoughts { Hindsight }
 import ./session
 import ./settings { Switches }
 import ./stage { Stage }
@@ -31,7 +33,10 @@ view Page() {
       </div>
       <aside tabindex="-1">
         <Switches/>
-        if session.phase == :over and session.selected is none { <Finale/> }
+        if session.phase == :over and session.selected is none {
+          <Finale/>
+          if looking_back.is_open { <Hindsight/> }
+        }
         if session.selected is some(id) {
           <Profile id={id}/>
         } else if session.aired.is_empty() {

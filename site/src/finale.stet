@@ -4,6 +4,7 @@ import widgets/toasts
 import ./awards { awards }
 import ./faces { heart_path }
 import ./figures { Portrait }
+import ./second_thoughts { HindsightButton }
 import ./session
 import ./staging { Layout, everyday_mood }
 
@@ -23,6 +24,7 @@ pub view Finale() {
         </li>
       }
     </ul>
+    <HindsightButton/>
     <button on.click={await copy_link()}>"Copy a link to this cupboard"</button>
   </section>
 }

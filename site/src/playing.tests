@@ -11,7 +11,12 @@
 //   Drawer   Ada     small square yellow lid      shape, size
 //            Khalid  large square red lid         shape, size
 //            Jarvis  large round yellow tub       size, color    and nine more
-import test_tabs { BrowserTab, css, open_tab }
+import json
+import test_tabs { BrowserTab, css, open_tab, wait }
+import ./archive { Archive, SavedGame }
+import ./deal { deal }
+import ./pieces { Id }
+import ./rival { Rival }
 
 pub fn open_first_cupboard() -> BrowserTab { open_tab("/?deal=1") }
 
@@ -31,4 +36,30 @@ pub fn start_game(tab: BrowserTab, opponent: Str, cupboard: Str) {
   tab.click(opponent)
   tab.type("Cupboard number", cupboard)
   tab.click("Open the cupboard")
+}
+
+// Opens a game that was saved earlier. `rival` is as a save has it, such as "marge", or is empty.
+pub fn open_saved(number: Int, rival: Str, names: Str) -> BrowserTab {
+  cast = deal(number).shelves.cast.pieces
+  moves = names.split(' ').list().filter_map(name => cast.find_where(it => it.name == name))
+  game = SavedGame { deal_number: number, rival: Rival.from_name(rival), moves: moves.map(id => Id(id)) }
+  tab = open_tab("/?deal={number}")
+  tab.store(:local, "games", json.encode(Archive(game)))
+  tab.reload()
+  tab
+}
+
+// You lose to Aunt Marge, by 41 hearts to 44.
+pub fn open_lost_game() -> BrowserTab { open_saved(7, "marge", "Clyde Ingrid Stew Edna Lottie Jarvis Norma Rita Hugo Midge") }
+
+pub fn open_hindsight(tab: BrowserTab) {
+  tab.click("Hindsight")
+  wait(1s)
+}
+
+pub fn morals(tab: BrowserTab) -> List<Text> { tab.texts(css(".morals p")) }
+
+// Player 2 wins, by 41 hearts to 30.
+pub fn open_friends_game() -> BrowserTab {
+  open_saved(12, "", "Ada Midge Rita Stew Norma Boris Otis Tubitha Lottie Hugo")
 }

@@ -21,6 +21,8 @@ pub var game = replay(deal(@deal_number), @last_seen.moves)
 pub var selected: Id? = none
 var touched: Id? = none
 
+pub live as_saved = SavedGame { deal_number: @deal_number, rival: @rival, moves: @game.moves() }
+
 // What's on the screen, which is behind the game while an episode plays.
 pub live shelves = theater.beat?.shelves else @game.cupboard.shelves
 
@@ -104,7 +106,7 @@ fn open(saved: SavedGame) {
 
 // If another tab has changed the game since it was `seen`, this one gives way and catches up.
 fn save(seen: SavedGame?) {
-  mine = SavedGame { deal_number: @deal_number, rival: @rival, moves: @game.moves() }
+  mine = @as_saved
   standing = saving.save(mine, seen)
   if standing != mine {
     open(standing)
