@@ -1,5 +1,6 @@
 // Whether Hindsight is open, and its answer once that has come.
 import worker
+import widgets/dialog
 import ./archive { SavedGame }
 import ./deal { deal }
 import ./hindsight { Choice, review }
@@ -23,6 +24,22 @@ pub live choices: List<Choice>? = if @answer is some(found) and found.game == se
 pub fn open() { @asked_about = session.as_saved }
 
 pub fn close() { @asked_about = none }
+
+pub action play_from(episode: Int) {
+  skip if running
+
+  is_agreed = await dialog.confirm(
+    "Play from episode {episode}?",
+    detail: "The game goes back to just before that choice, and this ending is written out for good.",
+    accept: "Rewrite the ending",
+    decline: "Keep this ending",
+    is_destructive: true,
+  )
+  if not is_agreed or not @is_open { return }
+  session.rewind(episode - 1)
+  Window.focus("drawer")
+  Window.scroll_to("scores")
+}
 
 task close_when_the_game_changes {
   restart on session.as_saved

@@ -1,4 +1,4 @@
-.scoreboard { grid-area: scores; display: grid; grid-template-columns: 1fr 1fr; gap: 10px }
+.scoreboard { grid-area: scores; display: grid; grid-template-columns: 1fr 1fr; gap: 10px; scroll-margin-top: 100px }
 
 .household {
   display: grid;

@@ -3,7 +3,7 @@ import ./session
 import ./shelves { Player }
 
 pub view Scoreboard() {
-  <section class="scoreboard" aria-label="Scores">
+  <section class="scoreboard" id="scores" aria-label="Scores">
     for player in Player.all { <Household player={player}/> }
   </section>
 }

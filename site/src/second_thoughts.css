@@ -15,3 +15,4 @@ p { margin: 0 }
 small { display: block; color: #5d4a48 }
 .last-chance { color: #8f1d3b; font-weight: 700; letter-spacing: 0.04em; text-transform: uppercase }
 .praise { color: var(--rose); font: italic 700 1rem var(--font-heading) }
+.small { margin-top: 4px }

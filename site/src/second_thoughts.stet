@@ -107,6 +107,13 @@ view Choices(choices: List<Choice>) {
 view Played(choice: Choice) {
   if session.rival is none { <small>{session.name_of(choice.player)}</small> }
   <Outcome pick={choice.played}/>
+  <button
+    class="small"
+    aria-label="Play from here, episode {choice.episode}"
+    on.click={looking_back.play_from(choice.episode)}
+  >
+    "Play from here"
+  </button>
 }
 
 view Best(choice: Choice, moral: Moral) {

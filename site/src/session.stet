@@ -91,8 +91,12 @@ pub fn resume(take saved: SavedGame) {
 pub fn undo() {
   if @game.turns.is_empty() { return }
   count = if @rival is not none and @game.player_to_move() == :first { 2 } else { 1 }
-  moves = @game.moves()[..@game.turns.size - count]
-  open(SavedGame { deal_number: @deal_number, rival: @rival, moves })
+  rewind(@game.turns.size - count)
+}
+
+// Takes back all but the first so many turns.
+pub fn rewind(turns: Int) {
+  open(SavedGame { ..@as_saved, moves: @game.moves()[..turns] })
   save(@last_seen)
 }
 
