@@ -10,6 +10,7 @@
   --paper: #fffcf4;
   --paint: #9fd0b8;
   --paint-shade: #6fa88f;
+  --dream: #8a6fd6;
   --frame: 14px;
 }
 
@@ -27,8 +28,8 @@
 .second { --tag: #4b2370; --tag-edge: #c7a4ea; --tag-ink: #fff; --tag-heart: #ffb3c7 }
 
 .kitchen h2 { font: 700 1.45rem / 1.2 var(--font-heading) }
-.kitchen button:not(.primary, .plain, .ghost) { background: var(--paper); box-shadow: 0 1px 3px #6b431f55 }
-.kitchen button:not(.primary, .plain, .ghost):enabled:hover { background: #fbe6e4 }
+.kitchen button:not(.primary, .danger, .plain, .ghost) { background: var(--paper); box-shadow: 0 1px 3px #6b431f55 }
+.kitchen button:not(.primary, .danger, .plain, .ghost):enabled:hover { background: #fbe6e4 }
 
 .tag { padding: 0 6px; border: 1px solid var(--tag-edge, transparent); border-radius: 4px; background: var(--tag); color: var(--tag-ink); font-weight: 700; white-space: nowrap }
 

@@ -20,6 +20,7 @@ hgroup p { margin: 0; font: italic 1.05rem var(--font-heading) }
 aside { grid-area: aside; display: flex; flex-direction: column; gap: 12px; outline: none }
 
 .dresser { align-self: start; grid-area: dresser; border-radius: 18px; background: var(--paint); box-shadow: 0 5px 0 var(--paint-shade), 0 14px 28px #6b431f44 }
+.dreaming { --paint: #d9ccfa; --paint-shade: var(--dream) }
 
 /* The cupboard stays in sight while a long Hindsight is read beside it. */
 @media (width >= 960px) {

@@ -2,6 +2,7 @@ import widgets/dialog
 import widgets/toasts
 import widgets/tooltips
 import ./drawer { Drawer }
+import ./dream_banner { DreamBanner }
 import ./finale { Finale }
 import ./guide { Welcome }
 import ./keys
@@ -14,6 +15,7 @@ import ./second_thoughts { Hindsight }
 import ./session
 import ./settings { Switches }
 import ./stage { Stage }
+import ./theater
 import ./toolbar { Toolbar }
 
 view Page() {
@@ -27,7 +29,8 @@ view Page() {
         <Toolbar/>
       </header>
       <Scoreboard/>
-      <div class="dresser" id="dresser">
+      <div class="dresser" id="dresser" class.dreaming={theater.dream is not none}>
+        if theater.dream is some(dream) { <DreamBanner dream={dream}/> }
         <Stage/>
         <Prompt/>
         <Drawer/>

@@ -25,7 +25,7 @@ pub fn press(event: KeyEvent) {
     :introduce => session.introduce_selected()
     :put_back => session.select(none)
     :next_line => theater.next_beat()
-    :skip => theater.stop()
+    :skip => theater.skip()
     :undo => session.undo()
   }
 }

@@ -5,6 +5,7 @@ import ./archive { SavedGame }
 import ./deal { deal }
 import ./hindsight { Choice, review }
 import ./session
+import ./theater
 
 type Answer { game: SavedGame, choices: List<Choice> }
 
@@ -24,6 +25,20 @@ pub live choices: List<Choice>? = if @answer is some(found) and found.game == se
 pub fn open() { @asked_about = session.as_saved }
 
 pub fn close() { @asked_about = none }
+
+pub fn dream_of(choice: Choice) {
+  theater.show_dream(choice.ending, choice.episode)
+  Window.focus("wake-up")
+  Window.scroll_to("scores")
+}
+
+// Hindsight was open when the dream began, so this goes back to the button that began it.
+pub fn wake_up() {
+  episode = theater.dream?.first_episode else return
+  theater.stop()
+  session.select(none)
+  Window.focus("what-if-{episode}")
+}
 
 pub action play_from(episode: Int) {
   skip if running

@@ -1,13 +1,12 @@
 import test_tabs { BrowserTab, css, open_tab, wait }
 import ./playing {
-  drawer, introduce, morals, open_friends_game, open_hindsight, open_lost_game, scores, status,
+  drawer, heading, introduce, morals, open_friends_game, open_hindsight, open_lost_game, scores,
+  status,
 }
 
 with test_tabs
 
 const catching_up = "This game went on in another tab. Here's how it stands now."
-
-fn heading(tab: BrowserTab) -> Text { tab.texts(css(".prompt small")).join("") }
 
 fn agree_to_play_from(tab: BrowserTab, episode: Int) {
   tab.click("Play from here, episode {episode}")

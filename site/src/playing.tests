@@ -27,6 +27,8 @@ pub fn introduce(tab: BrowserTab, name: Str) {
 
 pub fn scores(tab: BrowserTab) -> List<Text> { tab.texts(css(".score")) }
 
+pub fn heading(tab: BrowserTab) -> Text { tab.texts(css(".prompt small")).join("") }
+
 pub fn status(tab: BrowserTab) -> Text { tab.texts(css(".prompt p")).join("") }
 
 pub fn drawer(tab: BrowserTab) -> List<Text> { tab.texts(css(".spare")) }

@@ -31,17 +31,19 @@ view EpisodeControls() {
   <button class="icon" aria-label="Next line" data-tip="Next line" on.click={theater.next_beat()}>
     <Icon name={icons.step_forward}/>
   </button>
-  <button on.click={theater.stop()}>"Skip"</button>
+  <button on.click={theater.skip()}>"Skip"</button>
 }
 
 fn heading() -> Text {
   match session.phase {
     :choosing | :rummaging => "Episode {session.game.turns.size + 1} of {turn_count}"
     :watching => {
-      turn = session.game.turns[theater.episode - 1]
-      "Episode {theater.episode}: {session.name_of(turn.player)} added {turn.after.name(turn.newcomer)}"
+      turn = session.staged.turns[theater.episode - 1]
+      kind = if theater.dream is none { "Episode" } else { "Dream episode" }
+      "{kind} {theater.episode}: {session.name_of(turn.player)} added {turn.after.name(turn.newcomer)}"
     }
     :over => "The end"
+    :dream_over => "The end of the dream"
   }
 }
 
@@ -56,6 +58,7 @@ fn message() -> Text {
     :watching => theater.beat.map(caption_of) else ""
     :rummaging => "{mover} is rummaging for someone to break up your household…"
     :over => verdict()
+    :dream_over => "{verdict()} But it was all a dream."
   }
 }
 
@@ -65,7 +68,7 @@ fn gains(turn: Turn) -> Text {
 
 fn verdict() -> Text {
   shelves = session.shelves
-  winner = session.game.leader() else return "It's a draw, at {shelves.score(:first)} hearts each."
+  winner = session.staged.leader() else return "It's a draw, at {shelves.score(:first)} hearts each."
   wins = if session.is_you(winner) { "win" } else { "wins" }
   "{session.name_of(winner)} {wins}, by {shelves.score(winner)} hearts to {shelves.score(winner.other())}."
 }

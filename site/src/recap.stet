@@ -4,10 +4,13 @@ import ./game { Turn }
 import ./narration { signed, synopsis }
 import ./session
 import ./shelves { Player }
+import ./theater
 
 pub view Recap(turns: List<Turn>) {
   <section class="panel recap">
-    <h2>"Previously, in the cupboard"</h2>
+    <h2>
+      if theater.dream is none { "Previously, in the cupboard" } else { "Meanwhile, in real life" }
+    </h2>
     <ol>
       for index, turn in reverse turns key index { <Episode number={index + 1} turn={turn}/> }
     </ol>

@@ -12,6 +12,7 @@
   line-height: 1.2;
 }
 
+.dreamed .household { outline: 3px dashed var(--dream); outline-offset: 1px }
 .to-move { box-shadow: 0 0 0 4px #ffcb3d }
 b { grid-column: 1 / -1 }
 small { color: inherit; text-align: end; opacity: 0.8 }
@@ -22,6 +23,7 @@ small { color: inherit; text-align: end; opacity: 0.8 }
 }
 
 @media (width < 640px) {
+  .scoreboard { scroll-margin-top: 8px }
   .household { grid-template-columns: 1fr auto; padding: 4px 10px }
   b { grid-column: 1 }
   small { text-align: start }

@@ -23,7 +23,14 @@ pub view HindsightButton() {
 pub view Hindsight() {
   <section class="panel hindsight" aria-labelledby="hindsight">
     <header>
-      <h2 id="hindsight" tabindex="-1">"With hindsight…"</h2>
+      <h2 id="hindsight" tabindex="-1">"In hindsight"</h2>
+      // The scoreboard is out of sight from here, as on waking from a dream.
+      for player in Player.all {
+        <span class="tag {player.name}">
+          <span class="sr-only">"{session.name_of(player)} "</span>
+          "♥{session.shelves.score(player)}"
+        </span>
+      }
       <button
         class="ghost icon"
         aria-label="Close Hindsight"
@@ -122,11 +129,19 @@ view Best(choice: Choice, moral: Moral) {
     <p class="praise">"♥ None better!"</p>
   } else {
     <Outcome pick={choice.best}/>
+    <button
+      class="small"
+      id="what-if-{choice.episode}"
+      aria-label="What if? Episode {choice.episode}"
+      on.click={looking_back.dream_of(choice)}
+    >
+      <Icon name={icons.cloud_moon}/>"What if?"
+    </button>
   }
 }
 
 view Outcome(pick: Pick) {
-  <p><b>{session.shelves.name(pick.piece)}</b>", {margin_in_words(pick.margin)}"</p>
+  <p><b>{session.shelves.name(pick.piece)}</b>", "<span class="margin">{margin_in_words(pick.margin)}</span></p>
 }
 
 fn margin_in_words(margin: Int) -> Text {

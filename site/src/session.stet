@@ -23,13 +23,22 @@ var touched: Id? = none
 
 pub live as_saved = SavedGame { deal_number: @deal_number, rival: @rival, moves: @game.moves() }
 
-// What's on the screen, which is behind the game while an episode plays.
-pub live shelves = theater.beat?.shelves else @game.cupboard.shelves
+// The game that the cupboard and the scoreboard show. Nothing saves it.
+pub live staged: Game = theater.dream?.game else @game
 
-pub type Phase = choosing | watching | rummaging | over
+// What's on the screen, which is behind the game while an episode plays.
+pub live shelves = theater.beat?.shelves else @staged.cupboard.shelves
+
+// A dream's turns are only counted as they come.
+pub live turns_taken: List<Turn> =
+  if theater.dream is none { @game.turns } else { @staged.turns[..theater.episode] }
+
+pub type Phase = choosing | watching | rummaging | over | dream_over
 
 pub live phase: Phase = if theater.beat is not none {
   :watching
+} else if theater.dream is not none {
+  :dream_over
 } else if @game.is_over() {
   :over
 } else if @rival is not none and @game.player_to_move() == :second {

@@ -19,7 +19,7 @@ fn layout_for_window() -> Layout {
 pub view Stage() {
   var layout = layout_for_window()
   live shelves = session.plan?.on_arrival() else session.shelves
-  live arrivals = session.game.moves()
+  live arrivals = session.staged.moves()
     + if session.plan is some(turn) { [turn.newcomer] } else { [] }
   live usual = actors(@shelves, @arrivals, @layout)
   live placed = if theater.beat is some(current) {
@@ -35,7 +35,7 @@ pub view Stage() {
     }
   }
 
-  <div class="cupboard">
+  <div class="cupboard" class.hazy={theater.dream is not none}>
     <svg viewBox="0 0 {@layout.width} {@layout.height()}" role="group" aria-label="The cupboard">
       <Scenery layout={@layout}/>
       for actor in @placed { <Resident actor={actor} shelves={@shelves}/> }
