@@ -5,7 +5,7 @@ main {
     "header header" auto
     "dresser scores" auto
     "dresser aside" 1fr
-    / minmax(0, max(640px, (100dvh - 280px) * 1.65)) 330px;
+    / minmax(0, max(640px, (100dvh - 280px) * 1.58)) 330px;
   justify-content: center;
   gap: 12px 20px;
   padding: 12px 20px;

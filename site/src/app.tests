@@ -45,6 +45,15 @@ test "no tag covers another, however many lids or tubs crowd in, even on a phone
   expect boxes.size == 14 and not tab.overflows_horizontally(css("html"))
 }
 
+test "in cupboard 7, Ada's tag points down at Ada, well clear of Pearl's" {
+  tab = open_tab("/?deal=7")
+  wait(2s)
+  pearls = tab.bounding_box(css(".name-tag", text: "Pearl ♥3"))
+  adas = tab.bounding_box(css(".name-tag", text: "Ada ♥6"))
+  expect adas.y - (pearls.y + pearls.height) > 12.0
+  expect adas.overlaps(tab.bounding_box(css(`.resident[aria-label^="Ada"]`)))
+}
+
 test "clicking at random breaks nothing" {
   set_time_limit(120s)
   tab = open_first_cupboard()

@@ -44,7 +44,12 @@ pub fn start_game(tab: BrowserTab, opponent: Str, cupboard: Str) {
 pub fn open_saved(number: Int, rival: Str, names: Str) -> BrowserTab {
   cast = deal(number).shelves.cast.pieces
   moves = names.split(' ').list().filter_map(name => cast.find_where(it => it.name == name))
-  game = SavedGame { deal_number: number, rival: Rival.from_name(rival), moves: moves.map(id => Id(id)) }
+  game = SavedGame {
+    deal_number: number,
+    rival: Rival.from_name(rival),
+    moves: moves.map(id => Id(id)),
+  }
+
   tab = open_tab("/?deal={number}")
   tab.store(:local, "games", json.encode(Archive(game)))
   tab.reload()
@@ -52,7 +57,9 @@ pub fn open_saved(number: Int, rival: Str, names: Str) -> BrowserTab {
 }
 
 // You lose to Aunt Marge, by 41 hearts to 44.
-pub fn open_lost_game() -> BrowserTab { open_saved(7, "marge", "Clyde Ingrid Stew Edna Lottie Jarvis Norma Rita Hugo Midge") }
+pub fn open_lost_game() -> BrowserTab {
+  open_saved(7, "marge", "Clyde Ingrid Stew Edna Lottie Jarvis Norma Rita Hugo Midge")
+}
 
 pub fn open_hindsight(tab: BrowserTab) {
   tab.click("Hindsight")

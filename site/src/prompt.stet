@@ -68,7 +68,8 @@ fn gains(turn: Turn) -> Text {
 
 fn verdict() -> Text {
   shelves = session.shelves
-  winner = session.staged.leader() else return "It's a draw, at {shelves.score(:first)} hearts each."
+  winner =
+    session.staged.leader() else return "It's a draw, at {shelves.score(:first)} hearts each."
   wins = if session.is_you(winner) { "win" } else { "wins" }
   "{session.name_of(winner)} {wins}, by {shelves.score(winner)} hearts to {shelves.score(winner.other())}."
 }

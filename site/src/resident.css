@@ -1,10 +1,11 @@
 .resident, .name-tag { cursor: pointer; outline: none }
 .resident:is([aria-pressed="true"], :focus-visible) .figure { filter: drop-shadow(0 0 2px #fff) drop-shadow(0 0 8px #ffe9a0) }
-.selected.name-tag rect { stroke: #ffcb3d; stroke-width: 3 }
+.selected.name-tag :is(rect, .pointer) { stroke: #ffcb3d; stroke-width: 3 }
 .name-tag.in-shadow { opacity: 0 }
 .in-shadow { filter: brightness(0.45) saturate(0.6) }
 
-.name-tag rect { fill: var(--tag); stroke: var(--tag-edge) }
+.name-tag :is(rect, path) { fill: var(--tag) }
+.name-tag :is(rect, .pointer) { stroke: var(--tag-edge) }
 .name-tag text { fill: var(--tag-ink); font-size: 15px; font-weight: 700; text-anchor: middle }
 .name-tag tspan { fill: var(--tag-heart) }
 

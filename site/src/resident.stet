@@ -4,7 +4,7 @@ import ./figures { Lid, Tub }
 import ./pieces { Id }
 import ./session
 import ./shelves { Shelves }
-import ./staging { Actor, Patch, tag_of }
+import ./staging { Actor, tag_height, tag_of }
 
 pub view Resident(actor: Actor, shelves: Shelves) {
   is_planned = session.plan?.newcomer == actor.id
@@ -49,17 +49,19 @@ fn label(shelves: Shelves, id: Id) -> Text {
 pub view NameTag(actor: Actor, shelves: Shelves) {
   owner = shelves.owners[actor.id] else return
   tag = tag_of(actor, shelves, session.spoiler?.after.hearts_of(actor.id))
-  Patch { center, width, height } = tag.patch
 
   <g
     class="name-tag {owner.name}"
     role="presentation"
     class.in-shadow={actor.is_in_shadow}
     class.selected={session.selected == actor.id}
-    style.translate="{center.x}px {center.y}px"
+    style.translate="{tag.center.x}px {tag.center.y}px"
     on.click={session.select(actor.id)}
   >
-    <rect x={-width / 2.0} y={-height / 2.0} width={width} height={height} rx="4"/>
+    <path class="pointer" d="M-16 0L0 {tag.tip}L16 0Z"/>
+    <rect x={-tag.width / 2.0} y={-tag_height / 2.0} width={tag.width} height={tag_height} rx="4"/>
+    // This one has no edge, and hides the label's where the pointer joins it.
+    <path d="M-16 0L0 {tag.tip}L16 0Z"/>
     <text y="5">"{shelves.name(actor.id)} "<tspan>{tag.hearts}</tspan></text>
   </g>
 }

@@ -6,7 +6,12 @@ import ./theater
 pub view Scoreboard() {
   is_dream = theater.dream is not none
 
-  <section class="scoreboard" id="scores" class.dreamed={is_dream} aria-label={if is_dream { "Scores in the dream" } else { "Scores" }}>
+  <section
+    class="scoreboard"
+    id="scores"
+    class.dreamed={is_dream}
+    aria-label={if is_dream { "Scores in the dream" } else { "Scores" }}
+  >
     for player in Player.all { <Household player={player}/> }
   </section>
 }

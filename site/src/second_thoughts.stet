@@ -141,7 +141,10 @@ view Best(choice: Choice, moral: Moral) {
 }
 
 view Outcome(pick: Pick) {
-  <p><b>{session.shelves.name(pick.piece)}</b>", "<span class="margin">{margin_in_words(pick.margin)}</span></p>
+  <p>
+    <b>{session.shelves.name(pick.piece)}</b>", "
+    <span class="margin">{margin_in_words(pick.margin)}</span>
+  </p>
 }
 
 fn margin_in_words(margin: Int) -> Text {

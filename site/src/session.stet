@@ -30,8 +30,11 @@ pub live staged: Game = theater.dream?.game else @game
 pub live shelves = theater.beat?.shelves else @staged.cupboard.shelves
 
 // A dream's turns are only counted as they come.
-pub live turns_taken: List<Turn> =
-  if theater.dream is none { @game.turns } else { @staged.turns[..theater.episode] }
+pub live turns_taken: List<Turn> = if theater.dream is none {
+  @game.turns
+} else {
+  @staged.turns[..theater.episode]
+}
 
 pub type Phase = choosing | watching | rummaging | over | dream_over
 

@@ -26,7 +26,7 @@ type Step { curve: Curve, badge: Patch }
 
 fn steps(turn: Turn, placed: [Actor], layout: Layout) -> List<Step> {
   shelves = turn.on_arrival()
-  var taken = placed.map(actor => tag_of(actor, shelves, turn.after.hearts_of(actor.id)).patch)
+  var taken = placed.map(actor => tag_of(actor, shelves, turn.after.hearts_of(actor.id)).patch())
   var laid_out = List<Step>()
   for link in turn.chain {
     curve = curve_of(link, shelves, placed)

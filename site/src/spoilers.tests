@@ -79,7 +79,7 @@ test "all through a game, each arrow's number is clear of the tags and the other
 fn expect_room_for_the_numbers(game: Game, turn: Turn, layout: Layout) {
   shelves = turn.on_arrival()
   placed = actors(shelves, game.moves() + [turn.newcomer], layout)
-  var taken = placed.map(actor => tag_of(actor, shelves, turn.after.hearts_of(actor.id)).patch)
+  var taken = placed.map(actor => tag_of(actor, shelves, turn.after.hearts_of(actor.id)).patch())
   for step in steps(turn, placed, layout) {
     expect layout.fits(step.badge) and not taken.any(other => other.crowds(step.badge))
     taken.push(step.badge)

@@ -10,7 +10,8 @@ pub table Layout | width: F64 | tub_shelves: Int {
   tall           | 560.0      | 3
 }
 
-const shelf_spacing = 166.0
+// This leaves a clear gap between the tallest couple's tag and those on the shelf above.
+const shelf_spacing = 176.0
 const widest_tag = 130.0
 
 pub fn shelf_y(shelf: Int) -> F64 { 150.0 + F64(shelf) * shelf_spacing }
@@ -99,24 +100,37 @@ pub fn standing(shelves: Shelves, lid: Id, feet: Point) -> Point {
   Point { x: feet.x, y: feet.y - 1.22 * radius(shelves.piece(lid).size) }
 }
 
-pub data Tag { hearts: Text, patch: Patch }
+pub const tag_height = 21.0
+const pointer_length = 6.0
 
-// A tag is stuck to the edge of the shelf, except that a seated lid has its own overhead. `later`
-// is how many hearts a spoiler says that the piece will have.
+// A tag's pointer goes from its middle to `tip` below that, which is negative if it points up.
+pub data Tag { hearts: Text, center: Point, width: F64, tip: F64 }
+
+pub fn Tag.patch(self) -> Patch {
+  (top, bottom) = (min(-tag_height / 2.0, @tip), max(tag_height / 2.0, @tip))
+  Patch {
+    center: Point { x: @center.x, y: @center.y + (top + bottom) / 2.0 },
+    width: @width,
+    height: bottom - top,
+  }
+}
+
+// A tag is stuck to the edge of the shelf, except that a seated lid has its own overhead. Either
+// points at its piece. `later` is how many hearts a spoiler says that the piece will have.
 pub fn tag_of(actor: Actor, shelves: Shelves, later: Hearts?) -> Tag {
   piece = shelves.piece(actor.id)
   now = shelves.hearts_of(actor.id)
   hearts = if later is some(then) and then != now { "♥{now}→{then}" } else { "♥{now}" }
   width = 20.0 + 8.5 * F64(piece.name.size) + 12.0 * F64(hearts.char_count())
-  drop = match piece.kind {
-    :tub => 16.0
-    :lid if actor.is_seated => -min(0.62 * radius(piece.size) + 9.0, 36.0)
-    :lid if actor.is_squeezed_in => 1.22 * radius(piece.size) - 7.0
-    :lid => 1.22 * radius(piece.size) + 16.0
+  reach = tag_height / 2.0 + pointer_length
+  (drop, tip) = match piece.kind {
+    :tub => (14.0, -reach)
+    :lid if actor.is_seated => (-min(0.62 * radius(piece.size) + 11.0, 34.0), reach)
+    :lid if actor.is_squeezed_in => (1.22 * radius(piece.size) - 14.0, 0.0)  // It's on the lid.
+    :lid => (1.22 * radius(piece.size) + 14.0, -reach)
   }
 
-  center = Point { x: actor.at.x, y: actor.at.y + drop }
-  Tag { hearts, patch: Patch { center, width, height: 21.0 } }
+  Tag { hearts, center: Point { x: actor.at.x, y: actor.at.y + drop }, width, tip }
 }
 
 pub fn everyday_mood(shelves: Shelves, id: Id) -> Mood {
