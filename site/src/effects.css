@@ -29,9 +29,14 @@
 .beside::after { bottom: -6px; left: calc(var(--across) - 2px); rotate: 90deg }
 .to-left .bubble { max-width: min(14em, var(--across) - 14px); translate: calc(-100% - 11px) 50% }
 .to-left::after { left: calc(var(--across) - 16px); rotate: -90deg }
+.gossip.beside .bubble { margin-bottom: -16px; translate: 11px 0 }
+.gossip.to-left .bubble { translate: calc(-100% - 11px) 0 }
+
+.speaker { color: var(--rose) }
+.trail { fill: none; stroke: #fff; stroke-width: 6; stroke-linecap: round; stroke-dasharray: 0 12; pointer-events: none; filter: drop-shadow(0 0 2px #000) }
 
 @media (prefers-reduced-motion: no-preference) {
-  .speech { animation: speak 0.25s 0.2s backwards }
+  .speech, .trail { animation: speak 0.25s 0.2s backwards }
   .rising { animation: rise 1.5s 0.4s ease-out both }
   .half { animation: crack 0.4s 0.5s backwards }
 }

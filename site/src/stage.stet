@@ -1,7 +1,7 @@
 // The cupboard, with everyone in it.
 import ./dialogue { Line, line_of }
 import ./directing { direct }
-import ./effects { Bubble, Effects }
+import ./effects { Bubble, Effects, GossipTrail }
 import ./finale { Confetti }
 import ./gossip { confession }
 import ./resident { NameTag, Resident }
@@ -44,11 +44,27 @@ pub view Stage() {
         <Arrows key={turn.newcomer} turn={turn} placed={@placed} layout={@layout}/>
       }
       if session.phase == :over { <Confetti layout={@layout}/> }
+      if theater.beat is none and current_line(@layout) is some(line) {
+        <GossipTrail
+          key={line}
+          speaker={line.speaker}
+          shelves={@shelves}
+          placed={@placed}
+          layout={@layout}
+        />
+      }
       // The tags come last, so that nothing hides them.
       for actor in @placed { <NameTag actor={actor} shelves={@shelves}/> }
     </svg>
     if current_line(@layout) is some(line) {
-      <Bubble key={line} line={line} shelves={@shelves} placed={@placed} layout={@layout}/>
+      <Bubble
+        key={line}
+        line={line}
+        shelves={@shelves}
+        placed={@placed}
+        layout={@layout}
+        is_gossip={theater.beat is none}
+      />
     }
   </div>
 }

@@ -106,13 +106,11 @@ const pointer_length = 6.0
 // A tag's pointer goes from its middle to `tip` below that, which is negative if it points up.
 pub data Tag { hearts: Text, center: Point, width: F64, tip: F64 }
 
+pub fn Tag.top(self) -> F64 { @center.y + min(-tag_height / 2.0, @tip) }
+
 pub fn Tag.patch(self) -> Patch {
-  (top, bottom) = (min(-tag_height / 2.0, @tip), max(tag_height / 2.0, @tip))
-  Patch {
-    center: Point { x: @center.x, y: @center.y + (top + bottom) / 2.0 },
-    width: @width,
-    height: bottom - top,
-  }
+  height = @center.y + max(tag_height / 2.0, @tip) - @top()
+  Patch { center: Point { x: @center.x, y: @top() + height / 2.0 }, width: @width, height }
 }
 
 // A tag is stuck to the edge of the shelf, except that a seated lid has its own overhead. Either
