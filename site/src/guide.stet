@@ -57,6 +57,19 @@ pub view Rules(on.close) {
       "lid. When a tub is free, it gets the best of the lids that would rather be with it. "
       "Whoever is left behind goes next, until no lid and tub would both like to swap."
     </p>
+    <p>
+      <b>"Hindsight. "</b>
+      "After the last episode, the credits offer a second look at each choice. A piece's margin, "
+      "such as “win by 4”, is exactly how the game ends if you add it and then play your best. "
+      "A rival answers just as in a real game, and a friend is taken to play perfectly. Your last "
+      "chance is the last episode in which you could still have won, or failing that, drawn."
+    </p>
+    <p>
+      <b>"Other endings. "</b>
+      "In Hindsight, " <i>"What if?"</i> " plays the better ending as a dream, which changes "
+      "nothing, until you " <i>"Wake up"</i> ". " <i>"Play from here"</i> " takes the real game "
+      "back to just before that choice, and the old ending is gone."
+    </p>
     <details><summary>"Keyboard"</summary><shortcuts.Sheet commands={commands}/></details>
     <footer><button class="primary" on.click={on.close()}>"Back to the cupboard"</button></footer>
   </dialog.Dialog>
