@@ -213,6 +213,64 @@ pub proof fn fair_chains_agree(
   if count > 0 { fair_chains_agree(start, newcomer, one, other, count - 1) }
 }
 
+// A chain that follows the rules and leaves the cupboard settled is the only one that does.
+pub proof fn whole_chains_agree(start: Shelves, newcomer: Id, one: [Link], other: [Link]) {
+  require follows_the_rules(start, newcomer, one) and is_settled(played_out(start, one))
+  require follows_the_rules(start, newcomer, other) and is_settled(played_out(start, other))
+  claim identical(one, other)
+
+  spec shorter = min(one.size, other.size)
+  fair_chains_agree(start, newcomer, one, other, shorter)
+
+  // The shorter chain leaves the cupboard settled, so the other has no link to add.
+  prove is_settled(played_out(start, one[..shorter]))
+  prove if shorter < one.size {
+    is_fair_link(played_out(start, one[..shorter]), one[shorter])
+  }
+
+  prove if shorter < other.size {
+    is_fair_link(played_out(start, other[..shorter]), other[shorter])
+  }
+}
+
+// The same pieces are in, with the same partners, whoever owns them.
+pub spec fn have_same_couples(one: Shelves, other: Shelves) -> Bool {
+  identical(one.cast, other.cast)
+    and identical(one.partners, other.partners)
+    and every id: Id { one.holds(id) == other.holds(id) }
+}
+
+pub proof fn owners_change_no_chain(one: Shelves, other: Shelves, newcomer: Id, chain: [Link]) {
+  require have_same_couples(one, other) and follows_the_rules(one, newcomer, chain)
+  claim follows_the_rules(other, newcomer, chain)
+  claim have_same_couples(played_out(one, chain), played_out(other, chain))
+
+  owners_change_no_couples(one, other, chain)
+  prove every at in 0..chain.size { is_fair_link(played_out(other, chain[..at]), chain[at]) } by {
+    owners_change_no_couples(one, other, chain[..at])
+    owners_change_no_link(played_out(one, chain[..at]), played_out(other, chain[..at]), chain[at])
+  }
+}
+
+proof fn owners_change_no_couples(one: Shelves, other: Shelves, chain: [Link]) {
+  require have_same_couples(one, other)
+  claim have_same_couples(played_out(one, chain), played_out(other, chain))
+
+  if not chain.is_empty() {
+    owners_change_no_couples(one, other, chain[..chain.size - 1])
+  }
+}
+
+proof fn owners_change_no_link(one: Shelves, other: Shelves, link: Link) {
+  require have_same_couples(one, other) and is_fair_link(one, link)
+  claim is_fair_link(other, link)
+}
+
+pub proof fn owners_unsettle_nobody(one: Shelves, other: Shelves) {
+  require have_same_couples(one, other) and is_settled(one)
+  claim is_settled(other)
+}
+
 // The same rules from a player's side, without the helpers that the chain itself uses.
 pub proof fn nobody_is_shared_or_shortchanged(cupboard: Cupboard, a: Id, b: Id) {
   spec shelves = cupboard.shelves

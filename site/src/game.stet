@@ -1,7 +1,7 @@
 // Taking turns, and who wins.
 import ./cupboard {
-  Cupboard, Link, are_proper_couples, fair_chains_agree, follows_the_rules, is_fair_link,
-  is_settled, next_seeker, played_out, with_newcomer,
+  Cupboard, Link, are_proper_couples, follows_the_rules, is_settled, next_seeker, played_out,
+  whole_chains_agree, with_newcomer,
 }
 import ./pieces { Id }
 import ./shelves { Player, Shelves }
@@ -150,18 +150,7 @@ pub proof fn a_move_decides_its_turn(one: Turn, other: Turn) {
   claim identical(one, other)
 
   spec start = with_newcomer(one.before, one.newcomer, one.player)
-  spec shorter = min(one.chain.size, other.chain.size)
-  fair_chains_agree(start, one.newcomer, one.chain, other.chain, shorter)
-
-  // The shorter chain leaves the cupboard settled, so the other has no link to add.
-  prove is_settled(played_out(start, one.chain[..shorter]))
-  prove if shorter < one.chain.size {
-    is_fair_link(played_out(start, one.chain[..shorter]), one.chain[shorter])
-  }
-
-  prove if shorter < other.chain.size {
-    is_fair_link(played_out(start, other.chain[..shorter]), other.chain[shorter])
-  }
+  whole_chains_agree(start, one.newcomer, one.chain, other.chain)
 }
 
 // So replaying a game's moves gives that game again, as a reload needs. Replaying only the first

@@ -94,7 +94,7 @@ pub fn best_of(appraisals: [Appraisal]) -> Appraisal? {
   appraisals.max_by(it => (it.value, it.breakups))
 }
 
-fn Rival.appraise_drawer(self, game: Game) -> List<Appraisal> {
+pub fn Rival.appraise_drawer(self, game: Game) -> List<Appraisal> {
   claim every appraisal in result {
     every goal: Int {
       @secures(game, appraisal.newcomer, goal) == (goal <= appraisal.value)
@@ -105,6 +105,9 @@ fn Rival.appraise_drawer(self, game: Game) -> List<Appraisal> {
     (any appraisal in result { appraisal.newcomer == id })
       == not (game.is_over() or game.cupboard.shelves.holds(id))
   }
+
+  claim terminates
+  claim never panics except ["deep recursion"]
 
   if game.is_over() { return [] }
   me = game.player_to_move()
@@ -118,15 +121,23 @@ fn Rival.appraise_drawer(self, game: Game) -> List<Appraisal> {
     outlook_is_exact(self, next, me, me.other(), turns - 1, goal)
   }
 
-  game.cupboard.shelves.drawer().map(newcomer => {
-    var cupboard = copy game.cupboard
-    chain = cupboard.introduce(newcomer, me)
-    Appraisal {
-      newcomer,
-      value: @outlook(cupboard, me, me.other(), turns - 1),
-      breakups: chain.count(link => breaks_up(link, game.cupboard.shelves, me.other())),
-    }
-  })
+  game.cupboard.shelves.drawer().map(newcomer => @appraise(game, newcomer))
+}
+
+pub fn Rival.appraise(self, game: Game, newcomer: Id) -> Appraisal {
+  require not game.cupboard.shelves.holds(newcomer)
+  claim terminates
+  claim never panics except ["deep recursion"]
+
+  me = game.player_to_move()
+  turns = min(@turns_ahead, turn_count - game.turns.size)
+  var cupboard = copy game.cupboard
+  chain = cupboard.introduce(newcomer, me)
+  Appraisal {
+    newcomer,
+    value: @outlook(cupboard, me, me.other(), turns - 1),
+    breakups: chain.count(link => breaks_up(link, game.cupboard.shelves, me.other())),
+  }
 }
 
 // A couple that only formed during this chain doesn't count.
@@ -137,7 +148,7 @@ pub fn breaks_up(link: Link, before: Shelves, household: Player) -> Bool {
 }
 
 // The best that the rival can be sure of after some more turns, by minimax.
-fn Rival.outlook(self, cupboard: Cupboard, me: Player, mover: Player, turns: Int) -> Int {
+pub fn Rival.outlook(self, cupboard: Cupboard, me: Player, mover: Player, turns: Int) -> Int {
   claim terminates
   claim never panics except ["deep recursion"]
 
@@ -176,7 +187,7 @@ proof fn outlook_is_exact(
   }
 }
 
-fn after_adding(take cupboard: Cupboard, newcomer: Id, player: Player) -> Cupboard {
+pub fn after_adding(take cupboard: Cupboard, newcomer: Id, player: Player) -> Cupboard {
   require not cupboard.shelves.holds(newcomer)
   claim terminates
   claim never panics
@@ -195,7 +206,7 @@ fn after_adding(take cupboard: Cupboard, newcomer: Id, player: Player) -> Cupboa
 
 // This is the only place where a rival looks at the scores, and it can't be reached in the middle
 // of a chain.
-fn Rival.judge(self, shelves: Shelves, me: Player) -> Int {
+pub fn Rival.judge(self, shelves: Shelves, me: Player) -> Int {
   proved require is_settled(shelves)
 
   own = if @is_only_spiteful { 0 } else { shelves.score(me) }

@@ -17,6 +17,8 @@ fn Moment.mover(self) -> Player {
 }
 
 fn Moment.after(self, atlas: Atlas, newcomer: Id) -> Moment {
+  proved require atlas.offers(@at, newcomer) and @turns_left > 0
+
   Moment { at: atlas.after(@at, newcomer, @mover()), turns_left: @turns_left - 1 }
 }
 
@@ -36,6 +38,8 @@ pub fn Solver.margin(edit self, game: Game, newcomer: Id) -> Int {
 
 // The first player's lead at the end. Many orders of play meet, so each answer is kept in `leads`.
 fn final_lead(atlas: Atlas, rival: Rival?, now: Moment, edit leads: Map<Moment, Int>) -> Int {
+  proved require atlas.has(now.at) and 0 <= now.turns_left <= turn_count
+
   if now.turns_left <= 0 { return lead_at(atlas, now.at) }
   if leads.get(now) is some(known) { return known }
 
@@ -52,6 +56,9 @@ fn final_lead(atlas: Atlas, rival: Rival?, now: Moment, edit leads: Map<Moment, 
 
 // A person might add any piece, but a rival has just one in mind.
 fn candidates(atlas: Atlas, rival: Rival?, now: Moment) -> List<Id> {
+  proved require atlas.has(now.at) and 0 < now.turns_left <= turn_count
+  claim every id in result { atlas.offers(now.at, id) }
+
   if now.mover() == :second and rival is some(opponent) {
     choice = choice_of(opponent, atlas, now.at, :second, now.turns_left) else return []
     return [choice]
@@ -60,4 +67,8 @@ fn candidates(atlas: Atlas, rival: Rival?, now: Moment) -> List<Id> {
   atlas.drawer(now.at)
 }
 
-fn lead_at(atlas: Atlas, at: Position) -> Int { atlas.score(at, :first) - atlas.score(at, :second) }
+fn lead_at(atlas: Atlas, at: Position) -> Int {
+  proved require atlas.has(at)
+
+  atlas.score(at, :first) - atlas.score(at, :second)
+}
