@@ -105,6 +105,20 @@ pub fn Game.foresee(self, newcomer: Id) -> Turn? {
   if trial.play(newcomer) { trial.turns.pop() } else { none }
 }
 
+// The game as it would be after this move.
+pub fn Game.after(self, newcomer: Id) -> Game {
+  require not @is_over() and not @cupboard.shelves.holds(newcomer)
+  claim result.turns.size == @turns.size + 1
+  claim is_next_turn(self, newcomer, result.turns[@turns.size])
+  claim every i in 0..@turns.size { identical(result.turns[i], @turns[i]) }
+  claim terminates
+  claim never panics
+
+  var next = copy self
+  _ = next.play(newcomer)
+  next
+}
+
 pub fn Game.moves(self) -> List<Id> {
   claim result.size == @turns.size and every at, turn in @turns { result[at] == turn.newcomer }
 

@@ -1,7 +1,8 @@
 // How a game ends if its people play as well as they can, by trying every way.
-import ./atlas { Atlas, Position }
+import ./atlas { Atlas, Position, reads_true, roads_run_true }
 import ./cupboard { Cupboard }
 import ./game { Game, turn_count }
+import ./margins { final_lead_in, lead_of, margin_of, minimax }
 import ./pieces { Id }
 import ./rival { Rival }
 import ./shelves { Player }
@@ -9,6 +10,7 @@ import ./understudy { choice_of }
 
 // A rival is the second player. With none, both players are people.
 pub type Solver { atlas: Atlas, pub readonly rival: Rival?, leads: Map<Moment, Int> }
+  claim are_true_leads(@atlas, @rival, @leads)
 
 type Moment { at: Position, turns_left: Int }
 
@@ -29,9 +31,11 @@ pub fn Solver.new(start: Cupboard, rival: Rival?) -> Solver {
 // The final hearts of whoever is to move, less the other household's, if they add this piece.
 pub fn Solver.margin(edit self, game: Game, newcomer: Id) -> Int {
   require not game.is_over() and not game.cupboard.shelves.holds(newcomer)
+  claim result == margin_of(newcomer, game, @rival) and @rival == old @rival
 
   at = @atlas.locate(game.cupboard) else panic("that game is in another cupboard")
   now = Moment { at, turns_left: turn_count - game.turns.size }
+  proof keeps_in_step(@atlas, now, game, newcomer)
   lead = final_lead(@atlas, @rival, now.after(@atlas, newcomer), edit @leads)
   if game.player_to_move() == :first { lead } else { -lead }
 }
@@ -39,17 +43,40 @@ pub fn Solver.margin(edit self, game: Game, newcomer: Id) -> Int {
 // The first player's lead at the end. Many orders of play meet, so each answer is kept in `leads`.
 fn final_lead(atlas: Atlas, rival: Rival?, now: Moment, edit leads: Map<Moment, Int>) -> Int {
   proved require atlas.has(now.at) and 0 <= now.turns_left <= turn_count
+  proved require are_true_leads(atlas, rival, leads)
+  claim is_true_lead(atlas, rival, now, result) and are_true_leads(atlas, rival, leads)
 
-  if now.turns_left <= 0 { return lead_at(atlas, now.at) }
+  if now.turns_left == 0 { return lead_at(atlas, now.at) }
   if leads.get(now) is some(known) { return known }
 
-  var best: Int? = none
-  for newcomer in candidates(atlas, rival, now) {
-    lead = final_lead(atlas, rival, now.after(atlas, newcomer), edit leads)
-    best = if now.mover() == :first { max(best else lead, lead) } else { min(best else lead, lead) }
+  pieces = candidates(atlas, rival, now)
+  var endings = List<Int>()
+  for done, newcomer in pieces {
+    invariant endings.size == done and are_true_leads(atlas, rival, leads)
+    invariant every i in 0..done {
+      is_true_lead(atlas, rival, now.after(atlas, pieces[i]), endings[i])
+    }
+
+    endings.push(final_lead(atlas, rival, now.after(atlas, newcomer), edit leads))
   }
 
+  best = if now.mover() == :first { endings.max() } else { endings.min() }
   lead = best else lead_at(atlas, now.at)
+  prove every game: Game {
+    if now.stands_for(game, atlas) { lead == final_lead_in(game, rival) }
+  } by {
+    prove every i in 0..pieces.size {
+      endings[i] == final_lead_in(game.after(pieces[i]), rival)
+    } by {
+      keeps_in_step(atlas, now, game, pieces[i])
+    }
+
+    prove identical(
+      endings,
+      pieces.map(id => minimax(game.after(id), rival, turn_count - game.turns.size - 1)),
+    )
+  }
+
   leads[now] = lead
   lead
 }
@@ -58,6 +85,17 @@ fn final_lead(atlas: Atlas, rival: Rival?, now: Moment, edit leads: Map<Moment, 
 fn candidates(atlas: Atlas, rival: Rival?, now: Moment) -> List<Id> {
   proved require atlas.has(now.at) and 0 < now.turns_left <= turn_count
   claim every id in result { atlas.offers(now.at, id) }
+  claim every game: Game {
+    if now.stands_for(game, atlas) {
+      if game.player_to_move() == :second and rival is some(opponent) {
+        result.size <= 1 and result.first() == opponent.choose(game)
+      } else {
+        identical(result, game.cupboard.shelves.drawer())
+      }
+    }
+  } by {
+    reads_true(atlas, now.at, game.cupboard.shelves)
+  }
 
   if now.mover() == :second and rival is some(opponent) {
     choice = choice_of(opponent, atlas, now.at, :second, now.turns_left) else return []
@@ -69,6 +107,34 @@ fn candidates(atlas: Atlas, rival: Rival?, now: Moment) -> List<Id> {
 
 fn lead_at(atlas: Atlas, at: Position) -> Int {
   proved require atlas.has(at)
+  claim every game: Game {
+    if atlas.shows(at, game.cupboard.shelves) { result == lead_of(:first, game) }
+  } by {
+    reads_true(atlas, at, game.cupboard.shelves)
+  }
 
   atlas.score(at, :first) - atlas.score(at, :second)
+}
+
+spec fn Moment.stands_for(self, game: Game, atlas: Atlas) -> Bool {
+  atlas.shows(@at, game.cupboard.shelves) and game.turns.size + @turns_left == turn_count
+}
+
+spec fn is_true_lead(atlas: Atlas, rival: Rival?, now: Moment, lead: Int) -> Bool {
+  every game: Game {
+    if now.stands_for(game, atlas) { lead == final_lead_in(game, rival) }
+  }
+}
+
+spec fn are_true_leads(atlas: Atlas, rival: Rival?, leads: Map<Moment, Int>) -> Bool {
+  every moment, lead in leads { is_true_lead(atlas, rival, moment, lead) }
+}
+
+proof fn keeps_in_step(atlas: Atlas, now: Moment, game: Game, newcomer: Id) {
+  require now.stands_for(game, atlas)
+  require not game.is_over() and not game.cupboard.shelves.holds(newcomer)
+  claim now.after(atlas, newcomer).stands_for(game.after(newcomer), atlas)
+
+  spec turn = game.after(newcomer).turns[game.turns.size]
+  roads_run_true(atlas, now.at, turn.before, newcomer, turn.player, turn.chain)
 }
