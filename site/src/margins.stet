@@ -115,3 +115,42 @@ pub proof fn outcomes_are_exact(player: Player, game: Game, rival: Rival?, goal:
     }
   }
 }
+
+pub spec fn is_best(piece: Id, game: Game, rival: Rival?) -> Bool {
+  may_add(game, rival, piece) and every other: Id {
+    not may_add(game, rival, other)
+      or margin_of(other, game, rival) <= margin_of(piece, game, rival)
+  }
+}
+
+// Whether the player finishes at least `goal` ahead by always adding a best piece, whichever of
+// them that is, and whatever the other may add.
+pub spec fn best_pieces_reach(player: Player, game: Game, rival: Rival?, goal: Int) -> Bool {
+  decreases turn_count - game.turns.size
+
+  if is_finished(game) { return lead_of(player, game) >= goal }
+  every id: Id {
+    if may_add(game, rival, id) and (game.player_to_move() != player or is_best(id, game, rival)) {
+      best_pieces_reach(player, game.after(id), rival, goal)
+    }
+  }
+}
+
+// Nobody who takes Hindsight's advice is let down, even by a friend who doesn't.
+pub proof fn advice_never_lets_you_down(player: Player, game: Game, rival: Rival?, goal: Int) {
+  require goal <= outcome_for(player, game, rival)
+  decreases turn_count - game.turns.size
+  claim best_pieces_reach(player, game, rival, goal)
+
+  if not is_finished(game) {
+    the_best_move_keeps_the_outcome(game, rival)
+    prove every id: Id {
+      if may_add(game, rival, id)
+          and (game.player_to_move() != player or is_best(id, game, rival)) {
+        best_pieces_reach(player, game.after(id), rival, goal)
+      }
+    } by {
+      advice_never_lets_you_down(player, game.after(id), rival, goal)
+    }
+  }
+}

@@ -25,6 +25,8 @@ fn Moment.after(self, atlas: Atlas, newcomer: Id) -> Moment {
 }
 
 pub fn Solver.new(start: Cupboard, rival: Rival?) -> Solver {
+  claim result.rival == rival
+
   Solver { atlas: Atlas(start), rival, leads: Map() }
 }
 
