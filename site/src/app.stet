@@ -10,6 +10,7 @@ import ./looking_back
 import ./profile { Profile }
 import ./prompt { Prompt }
 import ./recap { Recap }
+import ./saving
 import ./scoreboard { Scoreboard }
 import ./second_thoughts { Hindsight }
 import ./session
@@ -17,6 +18,18 @@ import ./settings { Switches }
 import ./stage { Stage }
 import ./theater
 import ./toolbar { Toolbar }
+
+// Only these can change a saved game, so reading Hindsight or watching a dream never does.
+claim never uses saving.save except [
+  session.play,
+  session.start,
+  session.resume,
+  session.undo,
+  session.go_back_to,
+]
+
+// Play from here replaces a finished game only after a yes.
+claim before session.go_back_to(_) { dialog.confirm returned true }
 
 view Page() {
   <div class="kitchen light" on.keydown={keys.press(event)}>

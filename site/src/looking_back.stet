@@ -51,7 +51,7 @@ pub action play_from(episode: Int) {
     is_destructive: true,
   )
   if not is_agreed or not @is_open { return }
-  session.rewind(episode - 1)
+  session.go_back_to(episode)
   Window.focus("drawer")
   Window.scroll_to("scores")
 }

@@ -106,8 +106,11 @@ pub fn undo() {
   rewind(@game.turns.size - count)
 }
 
+// Goes back to just before this episode's choice.
+pub fn go_back_to(episode: Int) { rewind(episode - 1) }
+
 // Takes back all but the first so many turns.
-pub fn rewind(turns: Int) {
+fn rewind(turns: Int) {
   open(SavedGame { ..@as_saved, moves: @game.moves()[..turns] })
   save(@last_seen)
 }
