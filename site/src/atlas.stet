@@ -103,12 +103,6 @@ fn Atlas.chart(edit self, cupboard: Cupboard) -> Int {
 
   var roads: [Road?; cast_size] = [none; cast_size]
   for done, newcomer in address.drawer {
-    invariant every place in @places {
-      identical(place.cupboard.shelves.cast, cupboard.shelves.cast)
-    }
-
-    invariant @places.size >= old @places.size
-      and every at, place in old @places { identical(@places[at], place) }
     invariant every id in address.drawer[..done] { is_true_road(roads[id], cupboard, id, @places) }
 
     var next = copy cupboard
@@ -184,10 +178,6 @@ pub fn Atlas.shelves(self, at: Position) -> Shelves {
 
   var shelves = @places[at.place].cupboard.shelves
   for id in 0..cast_size {
-    invariant have_same_couples(@places[at.place].cupboard.shelves, shelves) and every done: Id {
-      if done < id and shelves.owners[done] is some(owner) { at.owner(done) == owner }
-    }
-
     if shelves.holds(id) { shelves.owners[id] = at.owner(id) }
   }
 
@@ -214,10 +204,7 @@ proof fn scores_agree(atlas: Atlas, at: Position, shelves: Shelves, player: Play
 
   spec hearts = atlas.places[at.place].hearts
   spec here = everyone.sum(id => if at.owner(id) == player { hearts[id] } else { 0 })
-  spec there =
-    everyone.sum(id => if shelves.owners[id] == player { shelves.hearts_of(id) } else { 0 })
   prove atlas.score(at, player) == here
-  prove shelves.score(player) == there
   sum_same(
     everyone,
     id => if at.owner(id) == player { hearts[id] } else { 0 },

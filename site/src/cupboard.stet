@@ -224,13 +224,6 @@ pub proof fn whole_chains_agree(start: Shelves, newcomer: Id, one: [Link], other
 
   // The shorter chain leaves the cupboard settled, so the other has no link to add.
   prove is_settled(played_out(start, one[..shorter]))
-  prove if shorter < one.size {
-    is_fair_link(played_out(start, one[..shorter]), one[shorter])
-  }
-
-  prove if shorter < other.size {
-    is_fair_link(played_out(start, other[..shorter]), other[shorter])
-  }
 }
 
 // The same pieces are in, with the same partners, whoever owns them.
@@ -245,10 +238,8 @@ pub proof fn owners_change_no_chain(one: Shelves, other: Shelves, newcomer: Id, 
   claim follows_the_rules(other, newcomer, chain)
   claim have_same_couples(played_out(one, chain), played_out(other, chain))
 
-  owners_change_no_couples(one, other, chain)
   prove every at in 0..chain.size { is_fair_link(played_out(other, chain[..at]), chain[at]) } by {
     owners_change_no_couples(one, other, chain[..at])
-    owners_change_no_link(played_out(one, chain[..at]), played_out(other, chain[..at]), chain[at])
   }
 }
 
@@ -259,11 +250,6 @@ proof fn owners_change_no_couples(one: Shelves, other: Shelves, chain: [Link]) {
   if not chain.is_empty() {
     owners_change_no_couples(one, other, chain[..chain.size - 1])
   }
-}
-
-proof fn owners_change_no_link(one: Shelves, other: Shelves, link: Link) {
-  require have_same_couples(one, other) and is_fair_link(one, link)
-  claim is_fair_link(other, link)
 }
 
 pub proof fn owners_unsettle_nobody(one: Shelves, other: Shelves) {

@@ -30,11 +30,6 @@ pub fn review(start: Cupboard, rival: Rival?, moves: [Id]) -> List<Choice> {
   var solver = Solver(start, rival), choices = List<Choice>()
   for at, piece in moves {
     invariant solver.rival == rival and choices.size == at.ceil_div(stride)
-    invariant every row, choice in choices {
-      choice.episode == row * stride + 1
-        and choice.played.piece == moves[row * stride]
-        and tells_the_truth(choice, replay(start, moves[..row * stride]), rival)
-    }
 
     game = replay(start, moves[..at])
     if game.turns.size < at { panic("those moves aren't a game") }
@@ -110,7 +105,6 @@ fn best_pick(edit solver: Solver, game: Game) -> Pick {
 
   var best: Pick? = none
   for piece in 0..cast_size {
-    invariant solver.rival == old solver.rival
     invariant if best is some(pick) {
       pick.piece < piece and has_its_margin(pick, game, solver.rival)
     }

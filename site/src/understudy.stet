@@ -64,7 +64,6 @@ fn appraise(
   } by {
     reads_true(atlas, at, game.cupboard.shelves)
     keeps_in_step(atlas, at, game.cupboard, newcomer, me)
-    prove value == rival.appraise(game, newcomer).value
     prove every chain: List<Link> {
       if follows_the_rules(with_newcomer(before, newcomer, me), newcomer, chain)
           and is_settled(played_out(with_newcomer(before, newcomer, me), chain)) {
@@ -103,13 +102,6 @@ fn outlook(rival: Rival, atlas: Atlas, at: Position, me: Player, mover: Player, 
     } by {
       keeps_in_step(atlas, at, cupboard, spares[i], mover)
     }
-
-    prove identical(
-      values,
-      spares.map(
-        id => rival.outlook(after_adding(cupboard, id, mover), me, mover.other(), turns - 1)
-      ),
-    )
   }
 
   best else judge(rival, atlas, at, me)
