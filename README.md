@@ -36,6 +36,10 @@ The closing credits of every finished game offer **Hindsight**. It has a row for
 - **What if?** plays the ending that follows a better piece, as a dream sequence. People add their best pieces, and a rival answers as itself. **Wake up** returns to the real ending.
 - **Play from here** asks first, and then takes the real game back to just before that choice, as enough presses of Undo would.
 
+In a dream, Skip goes on to the next episode, and a pause lasts until Resume or Skip. The recap stays the real one. Undo, Rewatch and starting another game all end the dream, and act on the real game. Hindsight closes whenever the game changes, and a reload closes it too.
+
+The answer is worked out in a worker, so the page goes on responding. In cupboard 5313, which has the most arrangements of couples, it took under a second on a desktop, and four seconds with the processor slowed six times. If the worker can't be loaded, as when the page has gone offline, the page does that work itself, and stalls meanwhile.
+
 Three things always hold. Following the best pieces gives exactly the margin that's named (at least that, against a friend), and no other play is sure of more. Reading Hindsight or watching a dream never changes a saved game. Every dreamed turn obeys the same rules as a real one.
 
 ## What's proved
@@ -51,9 +55,13 @@ These hold for any 20 pieces, added in any order.
 - **Scores.** A score is the sum of the hearts that a player's paired pieces have for their partners. The winner has the higher score, and level scores are a draw.
 - **Rivals.** Unless the game is over or the drawer is empty, a rival always picks a piece from the drawer, and a drawer that starts with ten or more lasts the game. No other piece makes that rival sure of a better result, over its one, two or four turns, and each turn that it imagines follows the rules. It only ever asks for the score of a settled cupboard.
 - **Episodes.** An episode shows every breakup and new couple of its chain, in order, and no others. It ends where its turn does, and nobody in it ever has two partners. Whoever refuses, trades up or walks out really does prefer the other piece, and a piece is left single only if nobody will have it.
+- **Margins.** Each of Hindsight's margins is exact: the chooser has a way to make sure of it, and no way to make sure of more. Always adding a best piece gives at least that, whatever a friend does. The rival that it supposes makes the very choice that the real one would, ties included.
+- **Hindsight's rows.** There's one for each episode that a person chose, in order. Its best piece has the highest margin, and is the piece played if that ties, or else the earliest in the cast. Given the winner, the last chance and the count of best choices follow from the rows as the rules say.
+- **Dreams.** A row's other ending goes on from the real game with its best piece, to episode 10, and ends at exactly its margin. People add their best pieces, and a rival its own choice. Its turns are a game's like any other, so all of the above holds for them.
+- **What saves.** A game is saved only by a move, Undo, starting or resuming a game, or Play from here, which needs a yes first. That Hindsight's other controls and a dream do none of those is only tested.
 - **Saves.** Putting a game in the archive changes no other cupboard's game. It's kept, as the latest, just when its cupboard has no game or has the one that the tab says it last saw. Otherwise nothing changes. That a tab says so truly is only tested.
 
-The proofs cover pieces, shelves, cupboard, game, rival, story and archive, and suppose that memory and the stack don't run out. No claim covers the dealing, the page's state, or what a view draws.
+The proofs cover pieces, shelves, cupboard, game, rival, story, archive, atlas, understudy, margins, solver and hindsight, and suppose that memory and the stack don't run out. Hindsight's are about any answer that it gives, and that it gives one is only tested. The two claims about what saves rest on Stet's experimental model of a page. No other covers the page's state, and none the dealing or what a view draws.
 
 ## What's only tested
 
@@ -61,7 +69,8 @@ The proofs cover pieces, shelves, cupboard, game, rival, story and archive, and 
 - **Which stable couples a chain reaches,** against a textbook version of Gale and Shapley's algorithm, after every turn, with lids and tubs in any order.
 - **A rival's tie-break:** both the count of your couples, and that its choice goes by that count.
 - **That an episode leaves out no proposal, refusal or admirer,** and the words of its captions, dialogue, recaps and awards, with their gains and counts of breakups.
-- **What the page shows and does:** rankings, tags, spoilers, the rival's turn, recaps, reruns, Undo, saving and reloading in several tabs, keys, and that tags and a spoiler's numbers don't overlap. The music is only tested not to fail.
+- **Hindsight on the page:** its words, that it's only shown for its own finished game, the playing of a dream, and where Play from here goes back to. Its time was measured by hand.
+- **What the page shows and does:** rankings, tags, spoilers, the rival's turn, recaps, reruns, Undo, saving and reloading in several tabs, and keys. Also that tags and a spoiler's numbers don't overlap, that each tag points at its piece, and that gossip covers no tag. The music is only tested not to fail.
 
 A save and a link are checked as they're read. A number that isn't a deal's is ignored. If any saved game can't be read, the page opens without them all, and the next save puts their text aside as `games.unread`. A browser has no lock on its storage, so if two tabs save within a few milliseconds, one of those changes can be lost. One that's killed can lose its last minute of saves.
 
@@ -72,9 +81,12 @@ It's all in site/src, with each file's tests and styles beside it.
 | Part | Files |
 |-|-|
 | The rules, which have no vars or views | pieces, shelves, **cupboard** (the chain and its proof), game, deal, rival, archive |
+| Hindsight's rules | **margins** (what one means), atlas, understudy, solver, hindsight |
 | The script | story, dialogue, narration, gossip, awards |
-| The state | session, theater, saving, settings, keys |
+| The state | session, theater, looking_back, saving, settings, keys |
 | The cupboard's drawing and sound | stage, staging, directing, resident, figures, faces, scenery, effects, spoilers, sound |
-| The rest of the page | app, toolbar, scoreboard, prompt, drawer, profile, recap, guide, new_game, finale |
+| The rest of the page | app, toolbar, scoreboard, prompt, drawer, profile, recap, guide, new_game, finale, second_thoughts, dream_banner |
 
-The page uses Stet's look, icons, dialogs, toasts, tooltips and shortcuts. It leaves out extra/data_table, since a ranking is a short list whose order mustn't be changed, and extra/undo, since replaying the saved moves lets Undo work after a reload too.
+Hindsight can try every way to play because owners don't affect who pairs with whom. So atlas follows each chain once, for under 7,000 arrangements of couples, and solver searches those and remembers each position's result.
+
+The page uses Stet's look, icons, dialogs, toasts, tooltips and shortcuts, and extra/data_table for Hindsight. A ranking doesn't use that, since it's a short list whose order mustn't be changed. The page leaves out extra/undo, since replaying the saved moves lets Undo work after a reload too.

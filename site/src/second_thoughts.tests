@@ -109,3 +109,11 @@ test "an unfinished game has no Hindsight, and one game's answer is never shown 
   start_game(tab, "Kevin", "12")
   expect not tab.is_visible("Hindsight") and morals(tab) == []
 }
+
+test "the cupboard with the largest atlas of all 9,999 gets its answer too" {
+  set_time_limit(120s)
+  (rival, count) = each(("landlady", 5), ("", 10))
+  tab = open_saved(5313, rival, "Ada Clyde Dot Edna Jarvis Khalid Lottie Midge Norma Rita")
+  open_hindsight(tab)
+  expect rows(tab).size == count
+}
