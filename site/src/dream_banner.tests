@@ -177,3 +177,11 @@ test "on a phone, Hindsight fits, and a dream brings its scores and its controls
 
   expect not tab.overflows_horizontally(css("html"))
 }
+
+test "clicking at random, from Hindsight or a dream, breaks nothing" {
+  set_time_limit(120s)
+  tab = open_lost_game()
+  open_hindsight(tab)
+  if each(true, false) { tab.click("What if? Episode 3") }
+  tab.run_random_steps(40)
+}
