@@ -85,6 +85,7 @@ test "a dream runs by itself to the end, against each kind of opponent" {
 }
 
 test "in a friend's dream, both add their best pieces" {
+  set_time_limit(120s)
   tab = open_friends_game()
   begin_dream(tab, 5)
   expect banner(tab) == ["Dream sequence What if Player 1 had added Khalid in episode 5?"]

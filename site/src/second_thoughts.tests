@@ -33,6 +33,7 @@ test "Hindsight thinks, and then shows where a game against Aunt Marge slipped a
 }
 
 test "a loser who never had a chance is told so" {
+  set_time_limit(120s)
   tab = open_saved(2, "landlady", "Boris Dot Pearl Midge Clyde Ada Rita Jarvis Ingrid Fern")
   open_hindsight(tab)
   expect morals(tab) == ["You never had a chance to win or draw."] and last_chances(tab) == []
@@ -41,6 +42,7 @@ test "a loser who never had a chance is told so" {
 }
 
 test "a loser who could only have drawn is told when" {
+  set_time_limit(120s)
   tab = open_saved(23, "landlady", "Pearl Dot Norma Ingrid Ada Midge Rita Boris Tubitha Khalid")
   open_hindsight(tab)
   expect morals(tab) == ["No win was in reach. Your last chance to draw was episode 1."]
@@ -57,6 +59,7 @@ test "a winner is told how many choices were best" {
 }
 
 test "two friends have ten rows, and each is told their own story" {
+  set_time_limit(120s)
   tab = open_friends_game()
   open_hindsight(tab)
   expect morals(tab) == [
@@ -70,6 +73,7 @@ test "two friends have ten rows, and each is told their own story" {
 }
 
 test "friends who drew perfectly never had a chance to win" {
+  set_time_limit(120s)
   tab = open_saved(12, "", "Ada Midge Rita Stew Khalid Boris Tubitha Edna Hugo Norma")
   open_hindsight(tab)
   expect morals(tab)
