@@ -9,6 +9,10 @@ A dish soap opera in ten episodes. You and a rival take turns adding a lid or a 
 
 It needs Node 22.15 or later. Stet's pages are experimental, and this one has only been tried in Chromium.
 
+## An open question
+
+What should a link to a game do in a browser that has another game in that cupboard? The ticket's cases all use a fresh browser, and only one game is kept for each cupboard. For now the page asks before it replaces yours, so you can't look at a friend's game there and keep your own as well.
+
 ## Playing
 
 Pick a piece from the drawer, and press **Introduce**. Pick any piece to read its ranking. While **Spoilers** is on, arrows show the whole chain before you commit to it. Turn that off to work it out from the rankings.
@@ -41,6 +45,21 @@ In a dream, Skip goes on to the next episode, and a pause lasts until Resume or 
 The answer is worked out in a worker, so the page goes on responding. In cupboard 5313, which has the most arrangements of couples, it took under a second on a desktop, and four seconds with the processor slowed six times. If the worker can't be loaded, as when the page has gone offline, the page does that work itself, and stalls meanwhile.
 
 Three things always hold. Following the best pieces gives exactly the margin that's named (at least that, against a friend), and no other play is sure of more. Reading Hindsight or watching a dream never changes a saved game. Every dreamed turn obeys the same rules as a real one.
+
+## Links to a game
+
+Once a piece has been added, **Copy a link to this game** gives an address that ends like this. It's the real game, even during a dream, and if the browser won't copy it, the page shows it.
+
+    ?deal=7&with=marge&moves=Clyde,Ingrid,Stew,Edna
+
+`with` is kevin, marge, landlady or friend, and `moves` names every piece that either household has added, in order. Capitals don't matter in the opponent or the names.
+
+- The link opens that game as it stood, with its recap, and replays no episode. From there it's a game like any other, which the browser keeps. The address becomes `?deal=7`, so a reload doesn't take you back to the link's moves.
+- The pieces are taken as listed, even one that a rival wouldn't have chosen. Hindsight's margins still suppose that a rival answers as itself, so they may not match how such a game went.
+- If you have a game in that cupboard, finished or not, the page shows yours and asks before it replaces it. It doesn't ask if yours has no moves, or if the link has the same opponent and begins with all of your moves.
+- A link can't be read if `with` or `moves` comes without the other, the cupboard or opponent is missing or unknown, it has no names or more than ten, or a name isn't in the drawer when its turn comes. Then none of its moves is made. The page opens as it would without `with` and `moves`, and says so.
+
+Two things always hold. A copied link gives exactly the game that was copied: the same opponent, couples, scores and recap. Opening a link never costs you a move of your own unless you agree.
 
 ## What's proved
 
