@@ -8,7 +8,8 @@ pub const deal_count = 9999
 
 pub type DealNumber = Int where 1 <= it <= deal_count, "Choose a number from 1 to 9999."
 
-const names: List<Text> = [
+// Every deal has these, in the order of its cast.
+pub const names: List<Text> = [
   "Ada", "Boris", "Clyde", "Dot", "Edna", "Fern", "Gus", "Hugo", "Ingrid", "Jarvis",
   "Khalid", "Lottie", "Midge", "Norma", "Otis", "Pearl", "Rita", "Stew", "Topher", "Tubitha",
 ]

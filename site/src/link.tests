@@ -1,0 +1,55 @@
+import random
+import ./game { Game }
+
+const whole_game = "Clyde,Ingrid,Stew,Edna,Lottie,Jarvis,Norma,Rita,Hugo,Midge"
+
+fn game_in(cupboard: Str, opponent: Str, moves: Str) -> SavedGame? {
+  GameLink { cupboard, opponent, moves }.game()
+}
+
+expect link_to(SavedGame { deal_number: 7, rival: :marge, moves: [2, 8, 17, 4] }).query()
+  == "?deal=7&with=marge&moves=Clyde,Ingrid,Stew,Edna"
+
+expect link_to(SavedGame { deal_number: 12, rival: none, moves: [0] }).query()
+  == "?deal=12&with=friend&moves=Ada"
+
+test "capitals don't matter" {
+  expect game_in("12", "Friend", "ada,MIDGE,Rita")
+    == SavedGame { deal_number: 12, rival: none, moves: [0, 12, 16] }
+  expect game_in("2", "LandLady", "bORIS")
+    == SavedGame { deal_number: 2, rival: :landlady, moves: [1] }
+}
+
+test "a link with any one thing wrong gives no game" {
+  expect game_in("7", "marge", whole_game)?.moves.size == 10
+  for cupboard in ["", "0", "-7", "10000", "7.0", "soup", "99999999999999999999"] {
+    expect game_in(cupboard, "marge", "Clyde") is none
+  }
+
+  for opponent in ["", "nobody", "Aunt Marge", "marge,kevin"] {
+    expect game_in("7", opponent, "Clyde") is none
+  }
+
+  for moves in ["", ",", "Clyde,", ",Clyde", "Clyde, Ingrid", "Clyd", "Clyde,Zed", "2"] {
+    expect game_in("7", "marge", moves) is none
+  }
+
+  for moves in ["Ada", "Clyde,Ada", "Clyde,Ingrid,clyde", "{whole_game},Khalid"] {
+    expect game_in("7", "marge", moves) is none
+  }
+}
+
+test "after any turn, a link has the recap's names, and gives that game" (
+  deal_number: DealNumber,
+  rival: Rival?,
+  seed: u16,
+) {
+  var game = Game(deal(deal_number)), rng = random.new(seed)
+  for piece in rng.sample(game.cupboard.shelves.drawer(), 10) {
+    expect game.play(piece)
+    saved = SavedGame { deal_number, rival, moves: game.moves() }
+    link = link_to(saved)
+    expect link.moves == game.turns.map(turn => turn.after.name(turn.newcomer)).join(",")
+    expect link.game() == saved
+  }
+}
