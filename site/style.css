@@ -36,3 +36,6 @@
 .panel { padding: 14px 16px; border: 1px solid #dfcba6; border-radius: 14px; background: var(--paper); color: var(--ink) }
 .panel h2 { margin: 0 }
 .panel h3 { margin: 12px 0 4px; color: #75625c; font: 700 0.7rem var(--font-sans); letter-spacing: 0.06em; text-transform: uppercase }
+
+/* A link to a game is wider than a toast, and has nowhere to break. */
+.toast { overflow-wrap: anywhere }

@@ -15,9 +15,12 @@ import ./scoreboard { Scoreboard }
 import ./second_thoughts { Hindsight }
 import ./session
 import ./settings { Switches }
+import ./sharing { BrowserCopier, Copier, GameLinkButton }
 import ./stage { Stage }
 import ./theater
 import ./toolbar { Toolbar }
+
+with Copier = BrowserCopier {}
 
 // Only these can change a saved game, so reading Hindsight or watching a dream never does.
 claim never uses saving.save except [
@@ -50,6 +53,7 @@ view Page() {
       </div>
       <aside tabindex="-1">
         <Switches/>
+        if not session.game.turns.is_empty() { <GameLinkButton/> }
         if session.phase == :over and session.selected is none {
           <Finale/>
           if looking_back.is_open { <Hindsight/> }

@@ -1,11 +1,10 @@
 // The closing credits.
-import browser
-import widgets/toasts
 import ./awards { awards }
 import ./faces { heart_path }
 import ./figures { Portrait }
 import ./second_thoughts { HindsightButton }
 import ./session
+import ./sharing { copy_link }
 import ./staging { Layout, everyday_mood }
 
 pub view Finale() {
@@ -25,7 +24,9 @@ pub view Finale() {
       }
     </ul>
     <HindsightButton/>
-    <button on.click={await copy_link()}>"Copy a link to this cupboard"</button>
+    <button on.click={await copy_link("?deal={session.deal_number}", "the same pieces")}>
+      "Copy a link to this cupboard"
+    </button>
   </section>
 }
 
@@ -35,15 +36,6 @@ fn headline() -> Text {
     "You keep the kitchen!"
   } else {
     "{session.name_of(winner)} keeps the kitchen."
-  }
-}
-
-fn copy_link() {
-  link = "{window.location.origin}{window.location.pathname}?deal={session.deal_number}"
-  if await Clipboard.write(link) {
-    toasts.show("Copied. Whoever opens it gets the same pieces.")
-  } else {
-    toasts.show("This browser wouldn't copy it. The link is {link}", duration: 0s)
   }
 }
 

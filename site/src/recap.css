@@ -5,5 +5,5 @@ b { flex: 1 }
 p { margin: 0; color: #5d4a48 }
 
 @media (width >= 960px) {
-  ol { max-height: max(16rem, 100dvh - 300px); overflow-y: auto }
+  ol { max-height: max(16rem, 100dvh - 344px); overflow-y: auto }
 }
