@@ -27,6 +27,7 @@ claim never uses saving.save except [
   session.play,
   session.start,
   session.resume,
+  session.take_up,
   session.undo,
   session.go_back_to,
 ]

@@ -9,6 +9,15 @@ import ./rival { Rival }
 pub data SavedGame { deal_number: DealNumber, rival: Rival?, moves: List<Id> }
 pub SavedGame is Json
 
+// Whether putting this game in the other's place would lose none of the other's moves.
+pub fn SavedGame.goes_on_from(self, other: SavedGame) -> Bool {
+  other.moves.is_empty()
+    or (@deal_number == other.deal_number
+      and @rival == other.rival
+      and other.moves.size <= @moves.size
+      and @moves[..other.moves.size] == other.moves)
+}
+
 // The game that changed last comes first.
 pub type Archive { games: List<SavedGame> }
 pub Archive is Json

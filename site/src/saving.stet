@@ -4,6 +4,7 @@ import router
 import storage
 import ./archive { Archive, SavedGame }
 import ./deal { DealNumber, deal_count }
+import ./link { GameLink }
 
 // The page's first version kept a single game here. It's only read, to start the archive off.
 live single = storage.slot("game", SavedGame { deal_number: 1, rival: :kevin, moves: [] })
@@ -28,7 +29,25 @@ pub fn load() -> SavedGame {
 
 // Makes this the cupboard that a reload opens.
 pub fn stay_in(number: DealNumber) {
-  if linked_deal() is none { @tabs_deal.set(number) } else { router.replace("?deal={number}") }
+  if has_game_link() { return }  // That stays in the address until it's been dealt with.
+  if linked_deal() is none { @tabs_deal.set(number) } else { set_address(number) }
+}
+
+pub fn set_address(number: DealNumber) { router.replace("?deal={number}") }
+
+// Whether the address tries to give a game, even if that can't be read.
+pub fn has_game_link() -> Bool {
+  router.query("with") is not none or router.query("moves") is not none
+}
+
+pub fn linked_game() -> SavedGame? {
+  link = GameLink {
+    cupboard: try router.query("deal"),
+    opponent: try router.query("with"),
+    moves: try router.query("moves"),
+  }
+
+  link.game()
 }
 
 fn linked_deal() -> DealNumber? { DealNumber.of(try router.query("deal")?.to_int()) }

@@ -99,6 +99,12 @@ pub fn resume(take saved: SavedGame) {
   save(saved)
 }
 
+// Puts a link's game in the place of this one, which is in the same cupboard.
+pub fn take_up(linked: SavedGame) {
+  open(linked)
+  save(@last_seen)
+}
+
 // Goes back to the last choice that a person made.
 pub fn undo() {
   if @game.turns.is_empty() { return }

@@ -1,8 +1,11 @@
-// Copying a link to a cupboard or a game.
+// Copying a link to a cupboard or a game, and opening a link's game.
 import browser
 import icons { Icon }
+import widgets/dialog
 import widgets/toasts
+import ./archive { SavedGame }
 import ./link { link_to }
+import ./saving
 import ./session
 
 // A test's browser always copies, so this lets a test stand in for one that won't.
@@ -31,4 +34,29 @@ pub fn copy_link(query: Text, what_it_gives: Text) {
   } else {
     toasts.show("This browser wouldn't copy it. The link is {link}", duration: 0s)
   }
+}
+
+// By now the page has opened the link's cupboard, with whatever game the browser has there.
+task open_game_link {
+  if not saving.has_game_link() { return }
+  if saving.linked_game() is some(linked) {
+    if linked.goes_on_from(session.as_saved) or await agrees_to_replace(session.as_saved) {
+      session.take_up(linked)
+    }
+  } else {
+    toasts.show("The link's game couldn't be read.", kind: :warning, duration: 0s)
+  }
+
+  // A reload has to find the game as it is by then, and not as the link had it.
+  saving.set_address(session.deal_number)
+}
+
+fn agrees_to_replace(yours: SavedGame) -> Bool {
+  await dialog.confirm(
+    "Replace your game in cupboard {yours.deal_number}?",
+    detail: "You have a game here with {yours.rival?.title else "a friend"}, and the link's isn't the same. This browser keeps one game for each cupboard.",
+    accept: "Open the link's game",
+    decline: "Keep my game",
+    is_destructive: true,
+  )
 }

@@ -1,5 +1,7 @@
 import test_tabs { BrowserTab, css, open_tab, wait }
-import ./playing { introduce, open_hindsight, open_lost_game, start_game }
+import ./playing {
+  heading, introduce, morals, open_hindsight, open_lost_game, scores, start_game, status,
+}
 
 with test_tabs
 
@@ -56,4 +58,161 @@ test "a link that can't be copied stays in view, even on a phone" with Copier = 
   box = tab.bounding_box(css(".toast"))
   expect 0.0 <= box.x and box.x + box.width <= 320.0
   expect not tab.overflows_horizontally(css("html, .toast"))
+}
+
+const unreadable = "The link's game couldn't be read."
+const question = "Replace your game in cupboard 7?"
+
+fn recap(tab: BrowserTab) -> List<Text> { tab.texts(css(".recap b")).reversed() }
+
+fn households(tab: BrowserTab) -> List<Text> { tab.texts(css(".household b")) }
+
+test "a link opens its game as it stood, to play on or to take back" {
+  tab = open_tab("/{four_moves}")
+  expect heading(tab) == "Episode 5 of 10" and status(tab).starts_with("Your turn.")
+  expect scores(tab) == ["♥25", "♥25"] and not tab.is_visible(unreadable)
+  expect recap(tab) == [
+    "1. You added Clyde",
+    "2. Aunt Marge added Ingrid",
+    "3. You added Stew",
+    "4. Aunt Marge added Edna",
+  ]
+
+  introduce(tab, "Lottie")
+  wait(2m)
+  if each(true, false) { tab.reload() }
+  expect recap(tab).last() == "6. Aunt Marge added Jarvis" and scores(tab) == ["♥35", "♥29"]
+  expect not tab.is_visible(question)
+  for _ in 0..2 { tab.click("Undo") }
+  expect heading(tab) == "Episode 3 of 10" and scores(tab) == ["♥19", "♥19"]
+}
+
+test "the browser keeps a link's game before any move is made in it" {
+  tab = open_tab("/{four_moves}")
+  expect tab.address() == "/?deal=7"
+  expect copied_query(open_tab("/")) == four_moves
+}
+
+test "a finished game's link opens at the closing credits, with Hindsight" {
+  set_time_limit(120s)
+  tab = open_tab("/{ten_moves}")
+  expect tab.is_visible("Aunt Marge keeps the kitchen.") and scores(tab) == ["♥41", "♥44"]
+  open_hindsight(tab)
+  expect morals(tab) == ["Your last chance to win was episode 9."]
+  tab.click("What if? Episode 7")
+  expect copied_query(tab) == ten_moves
+}
+
+test "if it's a rival's turn in a link, the rival takes it" {
+  tab = open_tab("/?deal=2&with=landlady&moves=Boris")
+  expect scores(tab) == ["♥15", "♥12"]
+  wait(2m)
+  expect recap(tab) == ["1. You added Boris", "2. The Landlady added Dot"]
+  expect scores(tab) == ["♥15", "♥17"]
+}
+
+test "a link is read whatever its capitals, or if its commas were escaped on the way" {
+  tab = open_tab("/?deal=12&with=Friend&moves={each("ada,MIDGE,Rita", "Ada%2CMidge%2cRita")}")
+  expect heading(tab) == "Episode 4 of 10" and status(tab).starts_with("Player 2,")
+  expect scores(tab) == ["♥25", "♥14"]
+  expect copied_query(tab) == "?deal=12&with=friend&moves=Ada,Midge,Rita"
+}
+
+test "a rival's pieces are taken as listed" {
+  tab = open_tab("/?deal=7&with=marge&moves=Clyde,Fern")
+  expect heading(tab) == "Episode 3 of 10" and scores(tab) == ["♥23", "♥14"]
+  expect recap(tab) == ["1. You added Clyde", "2. Aunt Marge added Fern"]
+}
+
+test "a link that can't be read makes none of its moves, and says so" {
+  set_time_limit(120s)
+  rest = each(
+    "with=marge&moves=Clyde,Ingrid,Clyde",
+    "with=marge&moves=Clyde,Ada",
+    "with=marge&moves=Clyde,Zed",
+    "with=nobody&moves=Clyde",
+    "with=marge&moves=",
+    "moves=Clyde",
+    "with=marge&moves=Clyde,Ingrid,Stew,Edna,Lottie,Jarvis,Norma,Rita,Hugo,Midge,Khalid",
+    "with=marge",
+    "moves",
+    "with=marge&moves=%E0%A4%A",
+  )
+  tab = open_tab("/?deal=7&{rest}")
+  wait(1m)
+  expect heading(tab) == "Episode 1 of 10" and households(tab) == ["You", "Kevin"]
+  expect scores(tab) == ["♥14", "♥14"] and tab.is_visible("Ada ♥6") and tab.is_visible(unreadable)
+  expect tab.address() == "/?deal=7" and tab.stored(:local, "games") is none
+}
+
+test "a link that can't be read leaves you in your own game, and says so only once" {
+  set_time_limit(120s)
+  tab = open_lost_game()
+  saved = tab.stored(:local, "games")
+  tab.visit("/?{each("deal=7&with=kevin", "with=kevin", "deal=10000&with=kevin")}&moves=Zed")
+  expect tab.is_visible(unreadable) and copied_query(tab) == ten_moves
+  tab.reload()
+  expect not tab.is_visible(unreadable) and copied_query(tab) == ten_moves
+  expect tab.stored(:local, "games") == saved
+}
+
+test "a link with good moves can't be read without a cupboard" {
+  tab = open_tab("/{four_moves}")
+  tab.visit("/?{each("", "deal=0&", "deal=soup&")}with=marge&moves=Clyde")
+  expect tab.is_visible(unreadable) and copied_query(tab) == four_moves
+}
+
+test "a link asks before it costs you a move, whether or not your game is over" {
+  set_time_limit(120s)
+  (yours, theirs) = each(
+    (four_moves, "?deal=7&with=marge&moves=Clyde,Fern,Stew,Edna,Lottie,Jarvis"),
+    (four_moves, "?deal=7&with=friend&moves=Clyde,Ingrid,Stew,Edna"),
+    (ten_moves, four_moves),
+  )
+  tab = open_tab("/{yours}")
+  saved = tab.stored(:local, "games")
+  tab.visit("/{theirs}")
+  tab.reload()
+  wait(1m)
+  expect tab.is_visible(question) and tab.stored(:local, "games") == saved
+  tab.click("Keep my game")
+  expect copied_query(tab) == yours and tab.stored(:local, "games") == saved
+  tab.reload()
+  expect not tab.is_visible(question) and copied_query(tab) == yours
+
+  tab.visit("/{theirs}")
+  tab.click("Open the link's game")
+  expect copied_query(tab) == theirs and copied_query(open_tab("/?deal=7")) == theirs
+}
+
+test "a link doesn't ask if it costs you nothing, and leaves other cupboards alone" {
+  set_time_limit(120s)
+  elsewhere = "?deal=12&with=friend&moves=Ada"
+  tab = open_tab("/{elsewhere}")
+  start_game(tab, "Kevin", "7")
+  for link in [four_moves, four_moves, ten_moves] {
+    tab.visit("/{link}")
+    expect not tab.is_visible(question) and copied_query(tab) == link
+  }
+
+  tab.visit("/?deal=12")
+  expect copied_query(tab) == elsewhere
+}
+
+test "a link gives way to a move that another tab makes while it's asking" {
+  playing = open_tab("/?deal=7&with=friend&moves=Fern")
+  asking = open_tab("/{four_moves}")
+  introduce(playing, "Hugo")
+  asking.click("Open the link's game")
+  expect asking.is_visible("This game went on in another tab. Here's how it stands now.")
+  expect copied_query(asking) == "?deal=7&with=friend&moves=Fern,Hugo"
+}
+
+test "your own rival's move doesn't stop a link that you then agree to" {
+  tab = open_tab("/?deal=7&with=kevin&moves=Fern")
+  tab.visit("/{four_moves}")
+  wait(each(1s, 3s, 2m))
+  tab.click("Open the link's game")
+  wait(2m)
+  expect heading(tab) == "Episode 5 of 10" and copied_query(tab) == four_moves
 }
