@@ -70,6 +70,13 @@ pub view Rules(on.close) {
       "nothing, until you " <i>"Wake up"</i> ". " <i>"Play from here"</i> " takes the real game "
       "back to just before that choice, and the old ending is gone."
     </p>
+    <p>
+      <b>"Sharing. "</b>
+      "Once a piece has been added, " <i>"Copy a link to this game"</i> " lets you show someone "
+      "the game as it stands, or carry it over to another device. Whoever opens the link plays on "
+      "in a copy of their own. If that would replace their moves in this cupboard, they're asked "
+      "first."
+    </p>
     <details><summary>"Keyboard"</summary><shortcuts.Sheet commands={commands}/></details>
     <footer><button class="primary" on.click={on.close()}>"Back to the cupboard"</button></footer>
   </dialog.Dialog>

@@ -9,9 +9,10 @@ test "the rules' example adds up" with test_tabs {
   expect tab.count(css("figcaption")) == 0
 }
 
-test "the rules explain Hindsight" with test_tabs {
+test "the rules explain Hindsight, and links to a game" with test_tabs {
   tab = open_tab("/")
   tab.click("Rules")
   expect tab.has_text(role(:dialog), "A piece's margin, such as “win by 4”, is exactly how")
-  expect tab.texts(css("dialog i")) == ["What if?", "Wake up", "Play from here"]
+  expect tab.texts(css("dialog i"))
+    == ["What if?", "Wake up", "Play from here", "Copy a link to this game"]
 }

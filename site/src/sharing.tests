@@ -1,6 +1,6 @@
-import test_tabs { BrowserTab, css, open_tab, wait }
+import test_tabs { BrowserTab, css, open_blank_tab, open_tab, wait }
 import ./playing {
-  heading, introduce, morals, open_hindsight, open_lost_game, scores, start_game, status,
+  drawer, heading, introduce, morals, open_hindsight, open_lost_game, scores, start_game, status,
 }
 
 with test_tabs
@@ -215,4 +215,47 @@ test "your own rival's move doesn't stop a link that you then agree to" {
   tab.click("Open the link's game")
   wait(2m)
   expect heading(tab) == "Episode 5 of 10" and copied_query(tab) == four_moves
+}
+
+test "the question is answered, and a link copied, by keys" {
+  tab = open_tab("/?deal=7&with=friend&moves=Fern")
+  tab.visit("/{four_moves}")
+  tab.press("ctrl+z")  // The game's keys do nothing behind the question.
+  expect tab.is_focused("Keep my game") and recap(tab) == ["1. Player 1 added Fern"]
+  (answer, ending) = each(("tab enter", "Stew,Edna,Khalid"), ("escape", "=Fern,Clyde"))
+  for key in "{answer} right i s".split(' ') { tab.press(key) }
+  tab.focus("Sound")
+  for key in ["tab", "enter"] { tab.press(key) }
+  expect tab.is_focused(copy_button) and tab.copied() is some(link) and link.ends_with(ending)
+}
+
+test "a game that's carried over to a phone is the same, to the last word of its recap" {
+  set_time_limit(120s)
+  tab = open_tab("/")
+  start_game(tab, each("Kevin", "The Landlady", "A friend"), "3900")
+  for _ in 0..3 {
+    introduce(tab, drawer(tab)[2])
+    tab.click("Skip")
+    wait(3s)
+    if tab.is_visible("Skip") { tab.click("Skip") }
+  }
+
+  phone = open_blank_tab(browser: "phone")
+  phone.visit("/{copied_query(tab)}")
+  game = css(".household, .name-tag, .spare, .prompt p, .recap li")
+  expect phone.texts(game) == tab.texts(game) and recap(phone).size >= 3
+  phone.click("Rewatch episode 2")
+  expect heading(phone).starts_with("Episode 2: ")
+}
+
+test "Hindsight reviews a game in which the rival's pieces weren't its own choice" {
+  set_time_limit(120s)
+  tab = open_tab(
+    "/?deal=7&with=marge&moves=Clyde,Fern,Stew,Hugo,Edna,Jarvis,Ingrid,Rita,Norma,Midge"
+  )
+  open_hindsight(tab)
+  expect morals(tab).size == 1 and tab.texts(css(".margin"))[0] == "win by 10"
+  tab.click("Play from here, episode 3")
+  tab.click("Rewrite the ending")
+  expect copied_query(tab) == "?deal=7&with=marge&moves=Clyde,Fern"
 }
