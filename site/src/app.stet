@@ -1,6 +1,7 @@
 import widgets/dialog
 import widgets/toasts
 import widgets/tooltips
+import ./archive { SavedGame }
 import ./drawer { Drawer }
 import ./dream_banner { DreamBanner }
 import ./finale { Finale }
@@ -34,6 +35,11 @@ claim never uses saving.save except [
 
 // Play from here replaces a finished game only after a yes.
 claim before session.go_back_to(_) { dialog.confirm returned true }
+
+// A link's game takes the place of another only if it has all of that one's moves, or after a yes.
+claim before session.take_up(linked) {
+  SavedGame.goes_on_from(linked, _) returned true or dialog.confirm returned true
+}
 
 view Page() {
   <div class="kitchen light" on.keydown={keys.press(event)}>

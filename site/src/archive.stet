@@ -11,6 +11,10 @@ pub SavedGame is Json
 
 // Whether putting this game in the other's place would lose none of the other's moves.
 pub fn SavedGame.goes_on_from(self, other: SavedGame) -> Bool {
+  claim result == every at, piece in other.moves {
+    @moves.get(at) == piece and @rival == other.rival and @deal_number == other.deal_number
+  }
+
   other.moves.is_empty()
     or (@deal_number == other.deal_number
       and @rival == other.rival

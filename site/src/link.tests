@@ -1,5 +1,4 @@
 import random
-import ./game { Game }
 
 const whole_game = "Clyde,Ingrid,Stew,Edna,Lottie,Jarvis,Norma,Rita,Hugo,Midge"
 
