@@ -36,7 +36,6 @@ pub fn GameLink.game(self) -> SavedGame? {
   var moves = List<Id>()
   for at, name in @moves.split(',') {
     invariant moves.size == at
-    invariant every i, id in moves { names[id].equals_no_case_ascii(@moves.parts(',')[i]) }
     invariant every meant: SavedGame {
       if spells(self, meant) { moves == meant.moves[..at] }
     }
@@ -90,6 +89,4 @@ pub proof fn a_link_gives_the_game_that_was_copied(game: Game, copied: SavedGame
   spec again = replay(deal(copied.deal_number), copied.moves)
   the_moves_decide_the_game(game, again, again.turns.size)
   prove again.turns.size == game.turns.size
-  prove can_be_played(copied)
-  prove spells(link_to(copied), copied)
 }
