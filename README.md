@@ -59,7 +59,7 @@ Once a piece has been added, **Copy a link to this game** gives an address that 
 - If you have a game in that cupboard, finished or not, the page shows yours and asks before it replaces it. It doesn't ask if yours has no moves, or if the link has the same opponent and begins with all of your moves.
 - A link can't be read if `with` or `moves` comes without the other, the cupboard or opponent is missing or unknown, it has no names or more than ten, or a name isn't in the drawer when its turn comes. Then none of its moves is made. The page opens as it would without `with` and `moves`, and says so.
 
-Two things always hold. A copied link gives exactly the game that was copied: the same opponent, couples, scores and recap. Opening a link never costs you a move of your own unless you agree.
+Two things always hold. A copied link gives exactly the game that was copied: the same opponent, couples, scores and recap. Opening a link never costs you a move that you've saved, unless you agree.
 
 ## What's proved
 
@@ -77,10 +77,11 @@ These hold for any 20 pieces, added in any order.
 - **Margins.** Each of Hindsight's margins is exact: the chooser has a way to make sure of it, and no way to make sure of more. Always adding a best piece gives at least that, whatever a friend does. The rival that it supposes makes the very choice that the real one would, ties included.
 - **Hindsight's rows.** There's one for each episode that a person chose, in order. Its best piece has the highest margin, and is the piece played if that ties, or else the earliest in the cast. Given the winner, the last chance and the count of best choices follow from the rows as the rules say.
 - **Dreams.** A row's other ending goes on from the real game with its best piece, to episode 10, and ends at exactly its margin. People add their best pieces, and a rival its own choice. Its turns are a game's like any other, so all of the above holds for them.
-- **What saves.** A game is saved only by a move, Undo, starting or resuming a game, or Play from here, which needs a yes first. That Hindsight's other controls and a dream do none of those is only tested.
+- **Links.** The cupboard, opponent and names that are written for a game are read back as that game, with the same opponent and the same turns, and so the same couples and scores. Any such three values give a game just when they name a cupboard, an opponent and from one to ten moves that can all be made. Putting them in an address, and taking them out, is only tested.
+- **What saves.** A game is saved only by a move, Undo, starting or resuming a game, opening a link's game, or Play from here, which needs a yes first. A link's game needs one too, unless it has all the moves of the game that it's compared with, against the same opponent. That this is the tab's own game is only tested. That Hindsight's other controls and a dream do none of those is only tested.
 - **Saves.** Putting a game in the archive changes no other cupboard's game. It's kept, as the latest, just when its cupboard has no game or has the one that the tab says it last saw. Otherwise nothing changes. That a tab says so truly is only tested.
 
-The proofs cover pieces, shelves, cupboard, game, rival, story, archive, atlas, understudy, margins, solver and hindsight, and suppose that memory and the stack don't run out. Hindsight's are about any answer that it gives, and that it gives one is only tested. The two claims about what saves rest on Stet's experimental model of a page. No other covers the page's state, and none the dealing or what a view draws.
+The proofs cover pieces, shelves, cupboard, game, rival, story, archive, link, atlas, understudy, margins, solver and hindsight, and suppose that memory and the stack don't run out. Hindsight's and a link's are about any answer that's given, and that one is given is only tested. The three claims about what saves rest on Stet's experimental model of a page. No other covers the page's state, and none the dealing or what a view draws.
 
 ## What's only tested
 
@@ -89,9 +90,10 @@ The proofs cover pieces, shelves, cupboard, game, rival, story, archive, atlas, 
 - **A rival's tie-break:** both the count of your couples, and that its choice goes by that count.
 - **That an episode leaves out no proposal, refusal or admirer,** and the words of its captions, dialogue, recaps and awards, with their gains and counts of breakups.
 - **Hindsight on the page:** its words, that it's only shown for its own finished game, the playing of a dream, and where Play from here goes back to. Its time was measured by hand.
+- **Links on the page:** that the real game is the one copied, the question and the notices, the address afterward, and that the recap reads the same in another browser. A refusal to copy is tested with a stand-in for the clipboard.
 - **What the page shows and does:** rankings, tags, spoilers, the rival's turn, recaps, reruns, Undo, saving and reloading in several tabs, and keys. Also that tags and a spoiler's numbers don't overlap, that each tag points at its piece, and that gossip covers no tag. The music is only tested not to fail.
 
-A save and a link are checked as they're read. A number that isn't a deal's is ignored. If any saved game can't be read, the page opens without them all, and the next save puts their text aside as `games.unread`. A browser has no lock on its storage, so if two tabs save within a few milliseconds, one of those changes can be lost. One that's killed can lose its last minute of saves.
+A save and a link are checked as they're read. A number that isn't a deal's is ignored, and makes a link's game unreadable. If any saved game can't be read, the page opens without them all, and the next save puts their text aside as `games.unread`. A browser has no lock on its storage, so if two tabs save within a few milliseconds, one of those changes can be lost. One that's killed can lose its last minute of saves.
 
 ## The code
 
@@ -99,10 +101,10 @@ It's all in site/src, with each file's tests and styles beside it.
 
 | Part | Files |
 |-|-|
-| The rules, which have no vars or views | pieces, shelves, **cupboard** (the chain and its proof), game, deal, rival, archive |
+| The rules, which have no vars or views | pieces, shelves, **cupboard** (the chain and its proof), game, deal, rival, archive, link |
 | Hindsight's rules | **margins** (what one means), atlas, understudy, solver, hindsight |
 | The script | story, dialogue, narration, gossip, awards |
-| The state | session, theater, looking_back, saving, settings, keys |
+| The state | session, theater, looking_back, saving, sharing, settings, keys |
 | The cupboard's drawing and sound | stage, staging, directing, resident, figures, faces, scenery, effects, spoilers, sound |
 | The rest of the page | app, toolbar, scoreboard, prompt, drawer, profile, recap, guide, new_game, finale, second_thoughts, dream_banner |
 
