@@ -59,29 +59,34 @@ Once a piece has been added, **Copy a link to this game** gives an address that 
 - If you have a game in that cupboard, finished or not, the page shows yours and asks before it replaces it. It doesn't ask if yours has no moves, or if the link has the same opponent and begins with all of your moves.
 - A link can't be read if `with` or `moves` comes without the other, the cupboard or opponent is missing or unknown, it has no names or more than ten, or a name isn't in the drawer when its turn comes. Then none of its moves is made. The page opens as it would without `with` and `moves`, and says so.
 
-Two things always hold. A copied link gives exactly the game that was copied: the same opponent, couples, scores and recap. Opening a link never costs you a move that you've saved, unless you agree.
+Two things always hold. A copied link gives exactly the game that was copied: the same opponent, couples, scores and recap. Opening a link never costs you a move that you've saved, unless you agree. A known bug breaks the second if another tab saves while the link is loading (see REVIEWS.md).
 
 ## What's proved
 
-These hold for any 20 pieces, added in any order.
+These hold for any 20 pieces, added in any order. They're about the rules behind the page. That the page shows their answers, and that each button and key does the right thing, is only tested.
 
-- **Rankings.** A piece gives the hearts that the rules say. Its ranking lists each possible partner once, by hearts, then size, then position in the cast.
+- **Rankings.** A piece gives the hearts that the rules say. Its ranking lists each possible partner once, by hearts, then the nearer size, then the earlier name.
 - **The cupboard.** Between turns, no lid and tub in it both prefer each other to what they have. Nobody has two partners, and every couple is a lid and a tub that are both in the cupboard and have something in common.
-- **Chains.** Every chain ends. At each link, the newcomer or the piece that was just jilted gets the best of those who would have it.
+- **Chains.** Every chain ends. At each step, the newcomer or the piece that was just jilted gets the best of those who would have it.
 - **Turns.** The cupboards before and after a turn are both settled, and its newcomer and chain lead from one to exactly the other. Each turn starts where the last ended, and the latest ends at the cupboard as it is now. A turn that's foreseen for a spoiler is the one that the move then gives.
 - **Moves.** The players alternate, for five turns each. A move is refused just when the game is over or the piece is already in, and then it changes nothing. Otherwise it adds that piece for that player, and changes no other owner and no earlier turn.
 - **Replays.** A replay makes its moves in order, up to the first that's refused. From the same cupboard, the same moves give the same turns.
 - **Scores.** A score is the sum of the hearts that a player's paired pieces have for their partners. The winner has the higher score, and level scores are a draw.
-- **Rivals.** Unless the game is over or the drawer is empty, a rival always picks a piece from the drawer, and a drawer that starts with ten or more lasts the game. No other piece makes that rival sure of a better result, over its one, two or four turns, and each turn that it imagines follows the rules. It only ever asks for the score of a settled cupboard.
-- **Episodes.** An episode shows every breakup and new couple of its chain, in order, and no others. It ends where its turn does, and nobody in it ever has two partners. Whoever refuses, trades up or walks out really does prefer the other piece, and a piece is left single only if nobody will have it.
+- **Rivals.** Unless the game is over or the drawer is empty, a rival always picks a piece from the drawer, and a drawer that starts with ten or more lasts the game. No other piece makes it sure of a better result by its own aim, as far as it looks ahead. Each turn that it imagines follows the rules, and is scored only once its chain has settled.
+- **Episodes.** An episode's script has every breakup and new couple of its chain, in order, and no others. It ends where its turn does, and nobody in it ever has two partners. Whoever refuses, trades up or walks out really does prefer the other piece, and a piece is left single only if nobody will have it.
 - **Margins.** Each of Hindsight's margins is exact: the chooser has a way to make sure of it, and no way to make sure of more. Always adding a best piece gives at least that, whatever a friend does. The rival that it supposes makes the very choice that the real one would, ties included.
-- **Hindsight's rows.** There's one for each episode that a person chose, in order. Its best piece has the highest margin, and is the piece played if that ties, or else the earliest in the cast. Given the winner, the last chance and the count of best choices follow from the rows as the rules say.
-- **Dreams.** A row's other ending goes on from the real game with its best piece, to episode 10, and ends at exactly its margin. People add their best pieces, and a rival its own choice. Its turns are a game's like any other, so all of the above holds for them.
-- **Links.** The cupboard, opponent and names that are written for a game are read back as that game, with the same opponent and the same turns, and so the same couples and scores. Any such three values give a game just when they name a cupboard, an opponent and from one to ten moves that can all be made. Putting them in an address, and taking them out, is only tested.
-- **What saves.** A game is saved only by a move, Undo, starting or resuming a game, opening a link's game, or Play from here, which needs a yes first. A link's game needs one too, unless it has all the moves of the game that it's compared with, against the same opponent. That this is the tab's own game is only tested. That Hindsight's other controls and a dream do none of those is only tested.
-- **Saves.** Putting a game in the archive changes no other cupboard's game. It's kept, as the latest, just when its cupboard has no game or has the one that the tab says it last saw. Otherwise nothing changes. That a tab says so truly is only tested.
+- **Hindsight's rows.** There's one for each episode that a person chose, in order. Its best piece has the highest margin, and is the piece played if that ties, or else the earliest name. The last chance and the count of best choices follow from the rows and from who won, as the rules say.
+- **Dreams.** A dream starts from the real game just before a choice, adds the best piece, and goes on to episode 10. It ends at exactly that piece's margin. People add their best pieces, and a rival its own choice. Its turns obey the same rules as real ones.
+- **Links.** The cupboard, opponent and moves that are written for a link are read back as the same game, with the same turns, couples and scores. They give a game just when the cupboard and opponent exist, and there are one to ten moves that can all be made. Putting them in an address and taking them out is only tested, and so is that a link's names are those on the pieces.
+- **What saves.** Only six steps ask for a game to be saved: a move, Undo, starting a game, resuming one, taking up a link's game, and Play from here. Play from here needs a yes first. So does taking up a link's game, unless it has the same opponent and all the moves of the game that it's compared with. It's only tested that this is your game, that reading Hindsight or dreaming takes none of those steps, and that nothing else writes to the saves.
+- **Saves.** Saving a game in the list of games changes no other cupboard's game in that list. The game goes in, as the latest, just when its cupboard has no game there, or has the one that the tab says it last saw. Otherwise nothing changes. That the tab says so truly is only tested. Nothing proves that the tab's list is up to date, and if it isn't, a save can erase another tab's, even in another cupboard.
 
-The proofs cover pieces, shelves, cupboard, game, rival, story, archive, link, atlas, understudy, margins, solver and hindsight, and suppose that memory and the stack don't run out. Hindsight's and a link's are about any answer that's given, and that one is given is only tested. The three claims about what saves rest on Stet's experimental model of a page. No other covers the page's state, and none the dealing or what a view draws.
+The proofs have these limits:
+
+- Dealing isn't proved. So it's only tested that a cupboard's number gives the same pieces everywhere, as saves and links need, and that the pieces are in alphabetical order, as ties need.
+- If Hindsight or the reading of a link gives an answer, it's right. That it always gives one is only tested.
+- "What saves" rests on Stet's model of a page, which is experimental.
+- They all suppose that memory and the stack don't run out.
 
 ## What's only tested
 
@@ -93,7 +98,7 @@ The proofs cover pieces, shelves, cupboard, game, rival, story, archive, link, a
 - **Links on the page:** that the real game is the one copied, the question and the notices, the address afterward, and that the recap reads the same in another browser. A refusal to copy is tested with a stand-in for the clipboard.
 - **What the page shows and does:** rankings, tags, spoilers, the rival's turn, recaps, reruns, Undo, saving and reloading in several tabs, and keys. Also that tags and a spoiler's numbers don't overlap, that each tag points at its piece, and that gossip covers no tag. The music is only tested not to fail.
 
-A save and a link are checked as they're read. A number that isn't a deal's is ignored, and makes a link's game unreadable. If any saved game can't be read, the page opens without them all, and the next save puts their text aside as `games.unread`. A browser has no lock on its storage, so if two tabs save within a few milliseconds, one of those changes can be lost. One that's killed can lose its last minute of saves.
+A save and a link are checked as they're read. A number that isn't a deal's is ignored, and makes a link's game unreadable. If any saved game can't be read, the page opens without them all, and the next save puts their text aside as `games.unread`. A browser has no lock on its storage, so if two tabs save within a few milliseconds, one of those changes can be lost. Because of the bug in REVIEWS.md, that stretches to a tenth of a second or more while a game's link is loading. A browser that's killed can lose its last minute of saves.
 
 ## The code
 
