@@ -41,3 +41,38 @@ All of this was on the built site in Chromium, apart from the last. I had no oth
 - Storage that's full, blocked, damaged or from the first version, a refused copy, and Hindsight offline.
 - Back to a stale page, one link in two tabs, a double click, keys behind dialogs, and Undo and Rewatch in a dream.
 - The checksums of all 9,999 deals, as JavaScript (`stet test --js site/src/deal.tests`). They match.
+
+## 2027-01-08, at 9c9becf
+
+The code is as it was for the review above, so I looked elsewhere. Its bug 1 reaches further than links, and I found no other bug.
+
+### Bugs
+
+**3. A tab that stalls just before it saves can erase other tabs' moves, with no warning, and with no link loading.**
+
+It needs two real tabs of the built site. The first two rows are the worse, but I had to suspend the tab by hand, with SIGSTOP and SIGCONT on its renderer process. I don't know how often a real device does that. Chromium's own freezing of a tab lost nothing, and nor did Back.
+
+| Input | What the program did |
+|-|-|
+| Open `?deal=12&with=friend&moves=Ada` in tab A, and `?deal=2&with=landlady&moves=Boris` in tab B. Suspend B in the 0.66 s for which the Landlady's hand rests on Dot. In A, add Midge, Rita and Edna. Wake B, at once or 5 s later, and reload A. | A goes from episode 5 back to episode 2 or 3, in 9 tries of 9. With B suspended earlier in her rummaging, nothing was lost. |
+| The same, but in A go back to cupboard 2 from New game, and play on to episode 7. | The game is back at episode 3, in 2 tries of 3. Neither tab says that it went on in another. |
+| Open `?deal=7&with=marge&moves=Clyde,Ingrid,Stew,Edna` in A, and the Landlady's link in B. Once both have loaded, press Undo in A just before she adds Dot. | Her move is gone from the save. It was saved 9 ms before the Undo was, or up to 61 ms before with A slowed four times. Starting a game from New game likewise lost a move that was 15 ms old, or 76 ms slowed. |
+
+The right answer is that every move is kept, and that in the second row B catches up and says so. README.md says that "If a game has gone on in another tab, a move or an Undo in this one isn't made". It excuses two saves "within a few milliseconds", and a longer gap only "while a game's link is loading". In the first row, the lost moves were over 5 s old. Whoever fixes bug 1 should try these too.
+
+### For the owner to decide
+
+- **Should holding Ctrl+Z take back a whole game?** Open bug 2's link, and hold the keys until they have repeated four times. The finished game is at episode 1, and is saved so. There's no question and no Redo, though Play from here asks before it does the same.
+- **Should Introduce take the place of Skip and Next line?** Open `?deal=7&with=marge&moves=Clyde`, and pick Stew during Aunt Marge's episode, to read the ranking. Press Skip 0.1 s after the episode ends, or press Next line once too often. The click adds Stew. Undo takes it back.
+- **Should a link stay in the address if its game couldn't be saved?** With storage full, the page opens the game and says that it couldn't save, but still shortens the address. A reload then opens episode 1 against Kevin.
+
+### What I tried
+
+All of this was on the built site in headless Chromium. I had no other browser, and no real phone or screen.
+
+- 60 whole games with a friend, a line at a time, from 320 to 1280 px wide. A separate model agreed with all 3,810 captions, so no proposal, refusal or admirer was left out. It also agreed with the awards, each spoiler's count of breakups, the notes in every ranking, and whom each piece gossips about. No bubble ran off the screen, and no piece was too hidden to click.
+- About 3,800 random clicks, keys, resizes and links in two tabs, with no error in the console.
+- The keys after each kind of button and dialog, and with Caps Lock. Seventeen odd cupboard numbers in New game, such as `012` and `１２`, each of which was refused or got its warning.
+- Touch, a phone on its side, dark mode and forced colors. Quick double taps on Play from here and Play again did no harm. At 320 px, a second tap 0.45 s after Play from here can land on Rewrite the ending.
+- Copying over plain HTTP and pasting the result, a link with a fragment or a trailing full stop, 9,999 saved games, a missing worker, and reopening Hindsight 15 times. Sound gives a signal that doesn't clip, though I couldn't listen to it.
+- Bug 2 shows in my screenshots too, while the browser reports the pieces as spread across the cupboard. It still needs a look on a real screen.
