@@ -1,6 +1,7 @@
 import random
 import test_tabs { BrowserTab, css, open_tab, wait }
-import ./playing { drawer, introduce, open_first_cupboard, scores, start_game }
+import ./lagging { LaggingTabs }
+import ./playing { drawer, heading, introduce, open_first_cupboard, scores, start_game }
 
 with test_tabs
 
@@ -140,4 +141,94 @@ test "a reload keeps the cupboard and its moves, however they came and whatever 
     if step == 1 { start_game(tab, "Kevin", "9") }
     change_game(tab, 10 + step, edit rng)
   }
+}
+
+const catching_up = "This game went on in another tab. Here's how it stands now."
+const with_marge = "/?deal=7&with=marge&moves=Clyde,Ingrid,Stew,Edna"
+const with_a_friend = "/?deal=12&with=friend&moves="
+
+fn standing(tab: BrowserTab) -> Text { "{heading(tab)} {scores(tab).join(" ")}" }
+
+fn after_reloading(edit browser: LaggingTabs, tabs: [BrowserTab]) -> List<Text> {
+  browser.hear_all()
+  for tab in tabs { tab.reload() }
+  tabs.map(tab => standing(tab))
+}
+
+fn add_pieces(edit browser: LaggingTabs, tab: BrowserTab, names: Str) {
+  for name in names.split(' ') {
+    introduce(tab, name)
+    tab.click("Skip")
+    browser.send()
+  }
+}
+
+test "two links that load at once are both kept" {
+  var browser = LaggingTabs()
+  (a, b) = (browser.add(), browser.add())
+  a.visit("{with_a_friend}Ada,Midge,Rita")
+  browser.send()
+  b.visit(with_marge)
+  expect after_reloading(edit browser, [a, b])
+    == ["Episode 4 of 10 ♥25 ♥14", "Episode 5 of 10 ♥25 ♥25"]
+}
+
+test "a move is kept while another cupboard's link is loading" {
+  var browser = LaggingTabs()
+  (a, b) = (browser.open("{with_a_friend}Ada"), browser.add())
+  add_pieces(edit browser, a, "Midge")
+  b.visit(with_marge)
+  expect after_reloading(edit browser, [a, b])
+    == ["Episode 3 of 10 ♥18 ♥17", "Episode 5 of 10 ♥25 ♥25"]
+}
+
+test "a link asks before it replaces a move that was made while it was loading" {
+  var browser = LaggingTabs()
+  (a, b) = (browser.open("{with_a_friend}Ada"), browser.add())
+  add_pieces(edit browser, a, "Midge")
+  b.visit("{with_a_friend}Ada,Rita")
+  browser.hear_all()
+  expect b.is_visible("Replace your game in cupboard 12?") and not a.is_visible(catching_up)
+  (answer, piece) = each(("Keep my game", "Midge"), ("Open the link's game", "Rita"))
+  b.click(answer)
+  _ = after_reloading(edit browser, [a])
+  expect game_in(a)[2] == "2. Player 2 added {piece}" and game_in(b) == game_in(a)
+}
+
+// Until Resume, she makes no move, as if her tab were busy.
+fn keep_the_landlady_waiting(edit browser: LaggingTabs) -> BrowserTab {
+  tab = browser.open("/?deal=2")
+  start_game(tab, "The Landlady", "2")
+  introduce(tab, "Boris")
+  tab.click("Pause")
+  browser.send()
+  tab
+}
+
+test "a rival whose tab was busy erases no move in another cupboard" {
+  var browser = LaggingTabs()
+  a = browser.open("{with_a_friend}Ada")
+  b = keep_the_landlady_waiting(edit browser)
+  browser.hear(a)
+  add_pieces(edit browser, a, "Midge Rita Edna")
+  b.click("Resume")
+  wait(2m)
+  expect after_reloading(edit browser, [a, b])
+    == ["Episode 5 of 10 ♥25 ♥14", "Episode 3 of 10 ♥15 ♥17"]
+}
+
+test "a rival whose tab was busy erases no move in her own cupboard, and that tab catches up" {
+  var browser = LaggingTabs()
+  b = keep_the_landlady_waiting(edit browser)
+  a = browser.open("/?deal=2")
+  wait(2m)
+  introduce(a, "Ada")
+  wait(2m)
+  browser.send()
+  b.click("Resume")
+  wait(2m)
+  browser.hear_all()
+  expect b.is_visible(catching_up) and not a.is_visible(catching_up)
+  expect [standing(a), standing(b)] + after_reloading(edit browser, [a, b])
+    == List.filled(4, "Episode 5 of 10 ♥17 ♥28")
 }
