@@ -1,6 +1,6 @@
 import random
 import test_tabs { BrowserTab, css, open_tab, wait }
-import ./lagging { LaggingTabs }
+import ./lagging { LaggingTabs, stored_in }
 import ./playing { drawer, heading, introduce, open_first_cupboard, scores, start_game }
 
 with test_tabs
@@ -231,4 +231,58 @@ test "a rival whose tab was busy erases no move in her own cupboard, and that ta
   expect b.is_visible(catching_up) and not a.is_visible(catching_up)
   expect [standing(a), standing(b)] + after_reloading(edit browser, [a, b])
     == List.filled(4, "Episode 5 of 10 ♥17 ♥28")
+}
+
+test "however far tabs lag, a game is changed only by one that has heard of all its changes" {
+  set_time_limit(120s)
+  var rng = random.new(each(0..6)), browser = LaggingTabs()
+  cupboards = [12, 12, 12, 7]
+  tabs = [
+    browser.open("{with_a_friend}Ada"),
+    browser.open("/?deal=12"),
+    browser.open("/?deal=12"),
+    browser.open("/?deal=7&with=friend&moves=Clyde"),
+  ]
+
+  visitor = browser.add()
+  browser.hear_all()
+  var games = Map.of([0, 3], at => (cupboards[at], game_in(tabs[at])))
+  var has_missed_a_change = Set<Int>(), has_gone_astray = Set<Int>()
+  for _ in 0..14 {
+    at = rng.below(4)
+    (tab, cupboard) = (tabs[at], cupboards[at])
+    if rng.below(3) == 0 {
+      browser.hear(tab)
+      _ = has_missed_a_change.swap_remove(at)
+      if has_gone_astray.swap_remove(at) { expect game_in(tab) == games.get(cupboard) }
+    }
+
+    (before, spares, stored) = (game_in(tab), drawer(tab), stored_in(tab))
+    starts_over = spares.size == 2 or (spares.size < 12 and rng.below(6) == 0)
+    if starts_over {
+      start_game(tab, "A friend", "{cupboard}")
+    } else if spares.size < 12 and rng.below(3) == 0 {
+      tab.click("Undo")
+    } else {
+      introduce(tab, spares[rng.below(spares.size)])
+    }
+
+    if tab.is_visible("Skip") { tab.click("Skip") }
+    browser.send()
+    if has_missed_a_change.has(at) {
+      if stored_in(tab) != stored { _ = has_gone_astray.add(at) }
+    } else if starts_over or before == games.get(cupboard) {
+      expect game_in(tab) != before
+      games[cupboard] = game_in(tab)
+      for other in 0..4 {
+        if other != at and cupboards[other] == cupboard { _ = has_missed_a_change.add(other) }
+      }
+    }
+
+    browser.hear(visitor)
+    for number, game in games {
+      visitor.visit("/?deal={number}")
+      expect game_in(visitor) == game
+    }
+  }
 }
