@@ -22,46 +22,82 @@ pub fn SavedGame.goes_on_from(self, other: SavedGame) -> Bool {
       and @moves[..other.moves.size] == other.moves)
 }
 
+// One change to a cupboard's game. Its `history` has the time of each change that led to it, and
+// then its own, in milliseconds. Its `order` is higher than that of any save known when it was
+// made.
+pub data Save { game: SavedGame, history: List<Int>, order: Int }
+pub Save is Json { is_saved = true }
+
+// Whether this was made by going on from the other, in one change or more.
+pub fn Save.follows(self, other: Save) -> Bool {
+  other.history.size < @history.size and @history[..other.history.size] == other.history
+}
+
+// A save outranks those that it follows. Where two went different ways, the one that did so first
+// outranks the other, whose tab can't have heard of it.
+pub fn Save.outranks(self, other: Save) -> Bool {
+  for at, time in @history {
+    others = other.history.get(at) else return true
+    if time != others { return time < others }
+  }
+
+  false
+}
+
+// The save that stands in each cupboard.
+pub type Archive { saves: Map<DealNumber, Save> }
+
+// Of two saves that tie, the first stands.
+pub fn Archive.new(saves: [Save]) -> Archive {
+  var standing = Map<DealNumber, Save>()
+  for save in saves {
+    if standing.get(save.game.deal_number) is some(other) and not save.outranks(other) { continue }
+    standing[save.game.deal_number] = save
+  }
+
+  Archive { saves: standing }
+}
+
+pub fn Archive.save_in(self, cupboard: DealNumber) -> Save? { @saves.get(cupboard) }
+
+pub fn Archive.find(self, cupboard: DealNumber) -> SavedGame? { @saves.get(cupboard)?.game }
+
+pub fn Archive.latest(self) -> SavedGame? { @saves.values().max_by(save => save.order)?.game }
+
 // The game that changed last comes first.
-pub type Archive { games: List<SavedGame> }
-pub Archive is Json
-
-pub fn Archive.new(take game: SavedGame?) -> Archive {
-  Archive { games: if game is some(only) { [only] } else { [] } }
-}
-
-pub fn Archive.latest(self) -> SavedGame? { @games.first() }
-
-pub fn Archive.find(self, cupboard: DealNumber) -> SavedGame? {
-  @games.first_where(game => game.deal_number == cupboard)
-}
-
 pub fn Archive.unfinished(self) -> List<SavedGame> {
-  @games.filter(game => 0 < game.moves.size < turn_count)
+  saves = @saves.values().filter(save => 0 < save.game.moves.size < turn_count)
+  saves.sorted_by(save => save.order).reversed().map(save => save.game)
 }
 
-// `seen` is the cupboard's game as the caller last knew it. Returns the game that's there now.
-pub fn Archive.keep(edit self, game: SavedGame, seen: SavedGame?) -> SavedGame {
-  claim @find(game.deal_number) == result
-
+// `seen` is the cupboard's game as the caller last knew it. Returns the new save, unless there's
+// another game there now.
+pub fn Archive.keep(edit self, game: SavedGame, seen: SavedGame?, now: Int) -> Save? {
   // A game is only replaced by someone who has seen it as it stands.
   spec standing = old @find(game.deal_number)
   claim if standing is none or standing == seen {
-    result == game and @latest() == game
+    result?.game == game and @save_in(game.deal_number) == result
   } else {
-    identical(self, old self)
+    result is none and identical(self, old self)
   }
+
+  // It's then the latest, unless damage has left no higher order.
+  claim result is none
+    or @latest() == game
+    or any _, save in old @saves { save.order == Int.max_value() }
 
   // Playing in one cupboard never costs anyone their game in another.
   claim every other: DealNumber {
-    other == game.deal_number or @find(other) == old @find(other)
+    other == game.deal_number or @save_in(other) == old @save_in(other)
   }
 
-  if @games.find_where(it => it.deal_number == game.deal_number) is some(at) {
-    if @games[at] != seen { return @games[at] }
-    _ = @games.remove(at)
-  }
+  before = @save_in(game.deal_number)
+  if before is some(save) and save.game != seen { return none }
 
-  @games.insert(0, game)
-  game
+  // The clock may have been put back. A damaged order may leave no room, which mustn't stop a save.
+  highest = @saves.values().map(save => save.order).max() else 0
+  order = max(now, highest.checked_add(1) else highest)
+  save = Save { game, history: (before?.history else []) + [now], order }
+  @saves[game.deal_number] = save
+  save
 }

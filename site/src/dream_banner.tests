@@ -1,7 +1,7 @@
 import test_tabs { BrowserTab, css, open_tab, wait }
 import ./playing {
   heading, morals, open_friends_game, open_hindsight, open_lost_game, open_saved, scores,
-  start_game, status,
+  start_game, status, stored_in,
 }
 
 with test_tabs
@@ -15,7 +15,7 @@ fn banner(tab: BrowserTab) -> List<Text> { tab.texts(css(".dream-banner p")) }
 
 // All that has to come through a dream untouched.
 fn real_life(tab: BrowserTab) -> List<Text> {
-  scores(tab) + tab.texts(css(".name-tag, .finale, .recap")) + [tab.stored(:local, "games") else ""]
+  scores(tab) + tab.texts(css(".name-tag, .finale, .recap")) + stored_in(tab).values()
 }
 
 // Skips each episode that's left, and returns the pieces that they added.
@@ -116,10 +116,10 @@ test "a dream in one tab doesn't disturb the game that goes on in another" {
   (tab, other) = (open_lost_game(), open_tab("/?deal=7"))
   begin_dream(tab, 7)
   other.click("Undo")
-  saved = other.stored(:local, "games")
+  saved = stored_in(other)
   wait(10m)
   tab.click("Wake up")
-  expect tab.stored(:local, "games") == saved
+  expect stored_in(tab) == saved
 }
 
 test "Undo, a rerun and a new game each end the dream, and are about the real game" {

@@ -2,10 +2,15 @@
 // it hears of other tabs' only when it isn't loading or busy. A test's tabs have no such delay, so
 // each of these is in a browser of its own, and the test says when it hears.
 import test_tabs { BrowserTab, open_blank_tab, wait }
+import ./playing { stored_in }
 
 type Texts = Map<Text, Text>
 
-pub type LaggingTabs { tabs: List<BrowserTab> = [], copies: List<Texts> = [], shared: Texts = Map() }
+pub type LaggingTabs {
+  tabs: List<BrowserTab> = [],
+  copies: List<Texts> = [],
+  shared: Texts = Map(),
+}
 
 pub fn LaggingTabs.new() -> LaggingTabs { LaggingTabs {} }
 
@@ -48,10 +53,6 @@ pub fn LaggingTabs.hear(edit self, tab: BrowserTab) {
 
 pub fn LaggingTabs.hear_all(edit self) {
   for tab in copy @tabs { @hear(tab) }
-}
-
-pub fn stored_in(tab: BrowserTab) -> Map<Text, Text> {
-  Map.of(tab.stored_keys(:local), key => (key, tab.stored(:local, key) else panic("it's listed")))
 }
 
 // Those that were written come before those that were removed.

@@ -1,7 +1,7 @@
 import test_tabs { BrowserTab, css, open_tab, wait }
 import ./playing {
-  drawer, heading, introduce, morals, open_friends_game, open_hindsight, open_lost_game, scores,
-  status,
+  drawer, heading, introduce, morals, open_friends_game, open_hindsight, open_lost_game,
+  saved_games, scores, status, stored_in,
 }
 
 with test_tabs
@@ -16,11 +16,11 @@ fn agree_to_play_from(tab: BrowserTab, episode: Int) {
 test "Play from here asks first, and then gives you the last chance again" {
   set_time_limit(120s)
   tab = open_lost_game()
-  saved = tab.stored(:local, "games")
+  saved = stored_in(tab)
   open_hindsight(tab)
   tab.click("Play from here, episode 9")
   tab.click("Keep this ending")
-  expect scores(tab) == ["♥41", "♥44"] and tab.stored(:local, "games") == saved
+  expect scores(tab) == ["♥41", "♥44"] and stored_in(tab) == saved
   expect morals(tab) == ["Your last chance to win was episode 9."]
 
   agree_to_play_from(tab, 9)
@@ -41,15 +41,15 @@ test "Play from here leaves the game just as enough presses of Undo do" {
   set_time_limit(120s)
   (is_friendly, episode, presses) = each((false, 1, 5), (false, 5, 3), (true, 4, 7))
   tab = if is_friendly { open_friends_game() } else { open_lost_game() }
-  finished = tab.stored(:local, "games") else panic("the game is saved")
+  finished = stored_in(tab)
   for _ in 0..presses { tab.click("Undo") }
-  undone = (tab.stored(:local, "games"), tab.screen())
+  undone = (saved_games(tab), tab.screen())
 
-  tab.store(:local, "games", finished)
+  for key in tab.stored_keys(:local) { tab.store(:local, key, finished.get(key), is_heard: false) }
   tab.reload()
   open_hindsight(tab)
   agree_to_play_from(tab, episode)
-  expect (tab.stored(:local, "games"), tab.screen()) == undone
+  expect (saved_games(tab), tab.screen()) == undone
 }
 
 test "Play from here gives way to another tab, even one that acts while it's asking" {

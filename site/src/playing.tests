@@ -13,8 +13,9 @@
 //            Jarvis  large round yellow tub       size, color    and nine more
 import json
 import test_tabs { BrowserTab, css, open_tab, wait }
-import ./archive { Archive, SavedGame }
+import ./archive { Save, SavedGame }
 import ./deal { deal }
+import ./older_saves { GameList }
 import ./pieces { Id }
 import ./rival { Rival }
 
@@ -40,6 +41,15 @@ pub fn start_game(tab: BrowserTab, opponent: Str, cupboard: Str) {
   tab.click("Open the cupboard")
 }
 
+pub fn stored_in(tab: BrowserTab) -> Map<Text, Text> {
+  Map.of(tab.stored_keys(:local), key => (key, tab.stored(:local, key) else panic("it's listed")))
+}
+
+// The games that the page has saved, leaving out any from its earlier versions.
+pub fn saved_games(tab: BrowserTab) -> List<SavedGame> {
+  stored_in(tab).values().filter_map(text => json.try_decode<Save>(text)?.game)
+}
+
 // Opens a game that was saved earlier. `rival` is as a save has it, such as "marge", or is empty.
 pub fn open_saved(number: Int, rival: Str, names: Str) -> BrowserTab {
   cast = deal(number).shelves.cast.pieces
@@ -51,7 +61,7 @@ pub fn open_saved(number: Int, rival: Str, names: Str) -> BrowserTab {
   }
 
   tab = open_tab("/?deal={number}")
-  tab.store(:local, "games", json.encode(Archive(game)))
+  tab.store(:local, "games", json.encode(GameList { games: [game] }))
   tab.reload()
   tab
 }

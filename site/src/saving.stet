@@ -1,22 +1,92 @@
 // A game is saved as its moves, and is played again by the rules when it's loaded. So even a save
 // that has been tampered with can't make an unsettled cupboard.
+//
+// A tab has its own copy of the browser's storage, which is out of date while the tab is loading or
+// busy. So a save never overwrites another. It goes under a new key, and removes only those that it
+// outranks. If that leaves a cupboard with several, every tab picks the same one.
+import json
+import page
 import router
 import storage
-import ./archive { Archive, SavedGame }
+import widgets/toasts
+import ./archive { Archive, Save, SavedGame }
 import ./deal { DealNumber, deal_count }
 import ./link { GameLink }
+import ./older_saves
 
-// The page's first version kept a single game here. It's only read, to start the archive off.
-live single = storage.slot("game", SavedGame { deal_number: 1, rival: :kevin, moves: [] })
-live slot = storage.slot("games", Archive(@single.found))
+pub const key_prefix = "saves/"
+
 live tabs_deal = storage.slot<DealNumber?>("cupboard", none, area: :session)
 
-pub live archive = @slot.value
+// The games that the browser wouldn't store, which last as long as the page.
+var unstored = Map<DealNumber, Save>()
+
+var stored = stored_saves(Map())
+pub var archive = gather()
+
+pub fn read_again() {
+  @stored.clear()
+  read_new_keys()
+}
+
+fn read_new_keys() {
+  @stored = stored_saves(replace(edit @stored, Map()))
+  @archive = gather()
+}
 
 // If another tab has changed the game since it was `seen`, this returns that tab's game instead.
 pub fn save(game: SavedGame, seen: SavedGame?) -> SavedGame {
-  @slot.change(it => it.keep(game, seen))
+  read_new_keys()
+  now = Clock.now().ms()
+  if @archive.keep(game, seen, now) is some(new) {
+    for cupboard, waiting in replace(edit @unstored, Map()) {
+      if @archive.save_in(cupboard) == waiting {
+        store(Save { ..waiting, history: waiting.history + [now] })
+      }
+    }
+
+    store(new)
+  }
+
+  @archive.find(game.deal_number) else panic("one game or the other is in the archive")
 }
+
+fn store(new: Save) {
+  cupboard = new.game.deal_number
+  if Storage.set(:local, "{key_prefix}{cupboard}/{page.uuid()}", json.encode(new)) {
+    for key, outranked in @stored {
+      if outranked.game.deal_number == cupboard { _ = Storage.set(:local, key, none) }
+    }
+  } else {
+    // Without a time of its own, it gives way to any change that another tab manages to store.
+    @unstored[cupboard] = Save { ..new, history: new.history[..new.history.size - 1] }
+  }
+}
+
+task warn_while_unstored {
+  run while not @unstored.is_empty()
+  restart on @unstored
+
+  warning = "Your changes couldn't be saved on this device."
+  _ = await toasts.show_with_button(warning, "OK", kind: :error, duration: 0s)
+}
+
+fn gather() -> Archive {
+  Archive(@unstored.values() + @stored.values() + older_saves.read())
+}
+
+// The page writes each key only once, so it's quicker to reuse those that are `known`.
+fn stored_saves(take known: Map<Text, Save>) -> Map<Text, Save> {
+  var saves = Map<Text, Save>()
+  for key in Storage.keys(:local) {
+    if not key.starts_with(key_prefix) { continue }
+    saves[key] = known.swap_remove(key) else read(key) else continue
+  }
+
+  saves
+}
+
+fn read(key: Str) -> Save? { json.try_decode<Save>(try Storage.get(:local, key)) }
 
 // An address such as "?deal=7" names the cupboard. Otherwise a tab stays in the one that it had,
 // and a new tab goes on with the latest game.

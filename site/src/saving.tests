@@ -1,7 +1,9 @@
 import random
 import test_tabs { BrowserTab, css, open_tab, wait }
-import ./lagging { LaggingTabs, stored_in }
-import ./playing { drawer, heading, introduce, open_first_cupboard, scores, start_game }
+import ./lagging { LaggingTabs }
+import ./playing {
+  drawer, heading, introduce, open_first_cupboard, saved_games, scores, start_game, stored_in,
+}
 
 with test_tabs
 
@@ -49,8 +51,7 @@ test "the one game that the first version saved goes on, and joins the others" {
   tab.store(:local, "game", `{"deal_number":1,"moves":[10]}`)
   tab.visit("/?deal=9999")
   introduce(tab, "Ada")
-  expect tab.stored(:local, "games")
-    == `{"games":[{"deal_number":9999,"moves":[0]},{"deal_number":1,"moves":[10]}]}`
+  expect saved_games(tab) == [SavedGame { deal_number: 9999, rival: none, moves: [0] }]
   tab.visit("/?deal=1")
   expect game_in(tab) == ["Player 1", "Player 2", "1. Player 1 added Khalid"]
 }
@@ -257,7 +258,7 @@ test "however far tabs lag, a game is changed only by one that has heard of all 
       if has_gone_astray.swap_remove(at) { expect game_in(tab) == games.get(cupboard) }
     }
 
-    (before, spares, stored) = (game_in(tab), drawer(tab), stored_in(tab))
+    (before, spares, texts) = (game_in(tab), drawer(tab), stored_in(tab))
     starts_over = spares.size == 2 or (spares.size < 12 and rng.below(6) == 0)
     if starts_over {
       start_game(tab, "A friend", "{cupboard}")
@@ -270,7 +271,7 @@ test "however far tabs lag, a game is changed only by one that has heard of all 
     if tab.is_visible("Skip") { tab.click("Skip") }
     browser.send()
     if has_missed_a_change.has(at) {
-      if stored_in(tab) != stored { _ = has_gone_astray.add(at) }
+      if stored_in(tab) != texts { _ = has_gone_astray.add(at) }
     } else if starts_over or before == games.get(cupboard) {
       expect game_in(tab) != before
       games[cupboard] = game_in(tab)
@@ -280,9 +281,106 @@ test "however far tabs lag, a game is changed only by one that has heard of all 
     }
 
     browser.hear(visitor)
-    for number, game in games {
-      visitor.visit("/?deal={number}")
-      expect game_in(visitor) == game
-    }
+    visitor.visit("/?deal={cupboard}")
+    expect game_in(visitor) == games.get(cupboard)
   }
+
+  for cupboard, game in games {
+    visitor.visit("/?deal={cupboard}")
+    expect game_in(visitor) == game
+  }
+}
+
+test "a tab that stalled catches up as it wakes, and one that was just idle waits for its own move" {
+  var browser = LaggingTabs()
+  (a, b) = (browser.open("{with_a_friend}Ada"), browser.open("/?deal=12"))
+  add_pieces(edit browser, a, "Midge")
+  has_stalled = each(true, false)
+  if has_stalled { wait(4s) }
+  add_pieces(edit browser, a, "Rita")
+  browser.hear_all()
+  expect b.count(css(".toast"), showing: catching_up) == if has_stalled { 1 } else { 0 }
+  expect heading(b) == if has_stalled { "Episode 4 of 10" } else { "Episode 2 of 10" }
+}
+
+test "a tab that missed a move while it was loading catches up" {
+  var browser = LaggingTabs()
+  (a, b) = (browser.open("{with_a_friend}Ada"), browser.add())
+  add_pieces(edit browser, a, "Midge")
+  b.visit("/?deal=12")
+  browser.hear_all()
+  expect b.is_visible(catching_up) and standing(b) == "Episode 3 of 10 ♥18 ♥17"
+}
+
+test "if two moves cross, even in one millisecond, both tabs end up with the same one" {
+  var browser = LaggingTabs()
+  (a, b) = (browser.open("{with_a_friend}Ada"), browser.open("/?deal=12"))
+  wait(1s)
+  introduce(a, "Midge")
+  wait(each(0ms, 1ms))
+  introduce(b, "Rita")
+  browser.hear_all()
+  expect a.is_visible(catching_up) != b.is_visible(catching_up)
+  wait(1m)
+  game = game_in(a)
+  expect game.size == 4 and game_in(b) == game and game_in(browser.open("/")) == game
+}
+
+test "a link that goes on from the move that it missed still opens without asking" {
+  var browser = LaggingTabs()
+  (a, b) = (browser.open("{with_a_friend}Ada"), browser.add())
+  add_pieces(edit browser, a, "Midge")
+  b.visit("{with_a_friend}Ada,Midge,Rita")
+  browser.hear_all()
+  expect after_reloading(edit browser, [a, b]) == List.filled(2, "Episode 4 of 10 ♥25 ♥14")
+}
+
+test "a link that two tabs opened at once isn't opened again after an Undo" {
+  var browser = LaggingTabs()
+  (a, b) = (browser.add(), browser.add())
+  for tab in [a, b] {
+    tab.visit("{with_a_friend}Ada,Midge,Rita")
+    browser.send()
+  }
+
+  browser.hear_all()
+  b.click("Undo")
+  expect not b.is_visible(catching_up)
+  expect after_reloading(edit browser, [a, b]) == List.filled(2, "Episode 3 of 10 ♥18 ♥17")
+}
+
+test "a cupboard takes up one key, however much it's played" {
+  tab = open_tab("{with_a_friend}Ada,Midge,Rita")
+  for _ in 0..3 { tab.click("Undo") }
+  expect tab.stored_keys(:local).size == 1
+}
+
+test "games that there was no room for are stored with the next move that there's room for" {
+  warning = "Your changes couldn't be saved on this device."
+  tab = open_tab("{with_a_friend}Ada")
+  tab.set_storage_full(true)
+  introduce(tab, "Midge")
+  start_game(tab, "A friend", "1")
+  expect tab.count(css(".toast"), showing: warning) == 1
+  tab.set_storage_full(false)
+  introduce(tab, "Khalid")
+  wait(1s)
+  expect not tab.is_visible(warning)
+  tab.visit("/")
+  expect scores(tab) == ["♥18", "♥14"]
+  tab.visit("/?deal=12")
+  expect standing(tab) == "Episode 3 of 10 ♥18 ♥17"
+}
+
+test "a move that there was no room for doesn't erase one that another tab stored later" {
+  var browser = LaggingTabs()
+  (a, b) = (browser.open("{with_a_friend}Ada"), browser.open("/?deal=12"))
+  b.set_storage_full(true)
+  add_pieces(edit browser, b, "Rita")
+  b.set_storage_full(false)
+  add_pieces(edit browser, a, "Midge")
+  browser.hear_all()
+  expect b.is_visible(catching_up)
+  start_game(b, "A friend", "1")
+  expect after_reloading(edit browser, [a]) == ["Episode 3 of 10 ♥18 ♥17"]
 }

@@ -1,4 +1,5 @@
 // The game that's being played, and everything that changes it.
+import storage
 import widgets/toasts
 import ./archive { SavedGame }
 import ./deal { DealNumber, deal }
@@ -12,8 +13,15 @@ import ./theater
 
 const rummage_time = 110ms
 
+// A tab that takes longer than this to hear of another's change has stalled.
+const longest_delay = 1s
+
 // The saved game, as this tab last read or wrote it.
 var last_seen = saving.load()
+var loaded_at: Moment? = none
+
+// The game that this tab last saved, if it has turned out that another tab had got in first.
+pub var overruled: SavedGame? = none
 
 pub var deal_number = @last_seen.deal_number
 pub var rival = @last_seen.rival
@@ -131,14 +139,50 @@ fn open(saved: SavedGame) {
 
 // If another tab has changed the game since it was `seen`, this one gives way and catches up.
 fn save(seen: SavedGame?) {
-  mine = @as_saved
-  standing = saving.save(mine, seen)
-  if standing != mine {
+  @overruled = none
+  catch_up_with(saving.save(@as_saved, seen))
+}
+
+fn catch_up_with(standing: SavedGame) {
+  if standing != @as_saved {
     open(standing)
     toasts.show("This game went on in another tab. Here's how it stands now.")
   }
 
   @last_seen = standing
+}
+
+live other_tabs = storage.watch(saving.key_prefix, on.outside_change: hear_other_tabs())
+
+// A tab catches up unasked if its game was overruled, or if it was loading or stalled. Otherwise it
+// waits for its next change, so that its rival doesn't take the turns in another tab's game.
+fn hear_other_tabs() {
+  known = saving.archive.save_in(@deal_number)
+  saving.read_again()
+  standing = saving.archive.save_in(@deal_number) else return
+  if standing == known { return }
+  if known is some(lost) and not standing.follows(lost) {
+    if standing.game != lost.game { @overruled = lost.game }
+    catch_up_soon()
+  } else if standing.history.get(known?.history.size else 0) is some(changed_at) {
+    listening_since = max(@loaded_at else Clock.now(), Clock.now() - longest_delay)
+    if changed_at < listening_since.ms() { catch_up_soon() }
+  }
+}
+
+// A tab that wakes hears of the changes that it missed one by one, so this waits for the last.
+action catch_up_soon() {
+  restart if running
+
+  await sleep(100ms)
+  if saving.archive.find(@deal_number) is some(standing) and standing != @last_seen {
+    catch_up_with(standing)
+  }
+}
+
+task note_when_loaded {
+  await next_draw()
+  @loaded_at = Clock.now()
 }
 
 // Episodes are numbered from 1.

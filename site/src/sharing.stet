@@ -40,15 +40,27 @@ pub fn copy_link(query: Text, what_it_gives: Text) {
 task open_game_link {
   if not saving.has_game_link() { return }
   if saving.linked_game() is some(linked) {
-    if linked.goes_on_from(session.as_saved) or await agrees_to_replace(session.as_saved) {
-      session.take_up(linked)
-    }
+    await offer(linked)
   } else {
     toasts.show("The link's game couldn't be read.", kind: :warning, duration: 0s)
   }
 
   // A reload has to find the game as it is by then, and not as the link had it.
   saving.set_address(session.deal_number)
+}
+
+fn offer(linked: SavedGame) {
+  // A tab that's loading may not have heard of your latest move. It then catches up, and tries
+  // again.
+  while linked.goes_on_from(session.as_saved) {
+    session.take_up(linked)
+    if session.as_saved != linked { continue }
+    saving.set_address(linked.deal_number)
+    await until session.as_saved != linked
+    if session.overruled != linked { return }
+  }
+
+  if await agrees_to_replace(session.as_saved) { session.take_up(linked) }
 }
 
 fn agrees_to_replace(yours: SavedGame) -> Bool {

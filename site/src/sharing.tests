@@ -1,6 +1,7 @@
 import test_tabs { BrowserTab, css, open_blank_tab, open_tab, wait }
 import ./playing {
   drawer, heading, introduce, morals, open_hindsight, open_lost_game, scores, start_game, status,
+  stored_in,
 }
 
 with test_tabs
@@ -142,18 +143,18 @@ test "a link that can't be read makes none of its moves, and says so" {
   wait(1m)
   expect heading(tab) == "Episode 1 of 10" and households(tab) == ["You", "Kevin"]
   expect scores(tab) == ["♥14", "♥14"] and tab.is_visible("Ada ♥6") and tab.is_visible(unreadable)
-  expect tab.address() == "/?deal=7" and tab.stored(:local, "games") is none
+  expect tab.address() == "/?deal=7" and stored_in(tab).is_empty()
 }
 
 test "a link that can't be read leaves you in your own game, and says so only once" {
   set_time_limit(120s)
   tab = open_lost_game()
-  saved = tab.stored(:local, "games")
+  saved = stored_in(tab)
   tab.visit("/?{each("deal=7&with=kevin", "with=kevin", "deal=10000&with=kevin")}&moves=Zed")
   expect tab.is_visible(unreadable) and copied_query(tab) == ten_moves
   tab.reload()
   expect not tab.is_visible(unreadable) and copied_query(tab) == ten_moves
-  expect tab.stored(:local, "games") == saved
+  expect stored_in(tab) == saved
 }
 
 test "a link with good moves can't be read without a cupboard" {
@@ -170,13 +171,13 @@ test "a link asks before it costs you a move, whether or not your game is over" 
     (ten_moves, four_moves),
   )
   tab = open_tab("/{yours}")
-  saved = tab.stored(:local, "games")
+  saved = stored_in(tab)
   tab.visit("/{theirs}")
   tab.reload()
   wait(1m)
-  expect tab.is_visible(question) and tab.stored(:local, "games") == saved
+  expect tab.is_visible(question) and stored_in(tab) == saved
   tab.click("Keep my game")
-  expect copied_query(tab) == yours and tab.stored(:local, "games") == saved
+  expect copied_query(tab) == yours and stored_in(tab) == saved
   tab.reload()
   expect not tab.is_visible(question) and copied_query(tab) == yours
 
