@@ -36,19 +36,61 @@ pub fn Save.follows(self, other: Save) -> Bool {
 // A save outranks those that it follows. Where two went different ways, the one that did so first
 // outranks the other, whose tab can't have heard of it.
 pub fn Save.outranks(self, other: Save) -> Bool {
+  claim result == any at in 0..@history.size { gets_in_first(@history, other.history, at) }
+  claim result
+    or @history == other.history
+    or any at in 0..other.history.size { gets_in_first(other.history, @history, at) }
+
   for at, time in @history {
+    invariant at <= other.history.size and @history[..at] == other.history[..at]
+
+    prove other.history.get(at) == time
+      or gets_in_first(@history, other.history, at)
+      or gets_in_first(other.history, @history, at)
     others = other.history.get(at) else return true
     if time != others { return time < others }
   }
 
+  prove @history == other.history or gets_in_first(other.history, @history, @history.size)
   false
+}
+
+// The two agree before `at`. There the first has a change, and the second has none or a later one.
+spec fn gets_in_first(first: [Int], second: [Int], at: Int) -> Bool {
+  0 <= at < first.size
+    and at <= second.size
+    and (every before in 0..at { first[before] == second[before] })
+    and (at == second.size or first[at] < second[at])
+}
+
+// Two tabs that knew the same save each made a change, and then any number more. The one that made
+// its change later, without having heard of the other's, never displaces it.
+pub proof fn a_tab_that_is_behind_erases_nothing(ahead: Save, behind: Save, shared: Size) {
+  require shared < ahead.history.size and shared < behind.history.size
+  require ahead.history[..shared] == behind.history[..shared]
+  require ahead.history[shared] < behind.history[shared]
+  claim ahead.outranks(behind) and not behind.outranks(ahead)
+}
+
+// So every tab picks the same save, in whatever order it hears of them, unless their times all tie.
+pub proof fn saves_have_one_ranking(a: Save, b: Save, c: Save) {
+  claim if a.outranks(b) and b.outranks(c) { a.outranks(c) }
+  claim a.history == b.history or a.outranks(b) != b.outranks(a)
 }
 
 // The save that stands in each cupboard.
 pub type Archive { saves: Map<DealNumber, Save> }
+  claim every cupboard, save in @saves { save.game.deal_number == cupboard }
 
 // Of two saves that tie, the first stands.
 pub fn Archive.new(saves: [Save]) -> Archive {
+  claim every _, save in result.saves { saves.has(save) }
+
+  // A save gives way only to one in its own cupboard, and never to one that it outranks.
+  claim every save in saves {
+    result.save_in(save.game.deal_number) is some(standing) and not save.outranks(standing)
+  }
+
   var standing = Map<DealNumber, Save>()
   for save in saves {
     if standing.get(save.game.deal_number) is some(other) and not save.outranks(other) { continue }
@@ -79,6 +121,11 @@ pub fn Archive.keep(edit self, game: SavedGame, seen: SavedGame?, now: Int) -> S
     result?.game == game and @save_in(game.deal_number) == result
   } else {
     result is none and identical(self, old self)
+  }
+
+  // The new save outranks the one that it replaces.
+  claim if result is some(new) and old @save_in(game.deal_number) is some(replaced) {
+    new.follows(replaced) and new.outranks(replaced)
   }
 
   // It's then the latest, unless damage has left no higher order.
