@@ -1,0 +1,64 @@
+import json
+import test_tabs { BrowserTab, css, open_blank_tab, open_tab }
+import ./playing { heading, introduce, scores, stored_in }
+
+with test_tabs
+
+const notice = "A saved game couldn't be read."
+const ending = `{"deal_number":7,"rival":"marge","moves":[2,8,17,4,11,9,13,16,7,12]}`
+const friendly = `{"deal_number":12,"moves":[0,12,16]}`
+
+// As the page kept them when they were all in one list.
+fn listed(games: [Str]) -> Text { `{"games":[` + games.join(",") + "]}" }
+
+fn browser_with(key: Str, text: Str) -> BrowserTab {
+  tab = open_blank_tab()
+  tab.store(:local, key, text)
+  tab
+}
+
+fn standing_at(tab: BrowserTab, address: Str) -> Text {
+  tab.visit(address)
+  "{heading(tab)} {scores(tab).join(" ")}"
+}
+
+test "the games in an older list open as they stood, and a new tab opens the latest" {
+  tab = browser_with("games", listed([friendly, ending]))
+  expect standing_at(tab, "/") == "Episode 4 of 10 ♥25 ♥14" and not tab.is_visible(notice)
+  expect standing_at(tab, "/?deal=7") == "The end ♥41 ♥44" and not tab.is_visible(notice)
+}
+
+test "a damaged game in an older list costs only itself, and the page says so once" {
+  set_time_limit(120s)
+  spoiled = each(friendly.replace("16", "20"), friendly.replace(":12", ":0"))
+  text = listed([spoiled, ending])
+  tab = browser_with("games", text)
+  expect standing_at(tab, "/?deal=7") == "The end ♥41 ♥44" and tab.is_visible(notice)
+  expect tab.stored(:local, "games.unread") == text
+  tab.visit("/?deal=7&with=kevin&moves=Fern,Hugo")
+  expect tab.is_visible("Replace your game in cupboard 7?") and not tab.is_visible(notice)
+  expect standing_at(tab, "/?deal=12").starts_with("Episode 1 of 10") and not tab.is_visible(notice)
+}
+
+test "if no game can be made out, the page opens without them, and says so once" {
+  (key, text) = (each("games", "game"), each("", "soup"))
+  tab = browser_with(key, text)
+  expect standing_at(tab, "/?deal=7") == "Episode 1 of 10 ♥14 ♥14" and tab.is_visible(notice)
+  tab.reload()
+  expect not tab.is_visible(notice) and tab.stored(:local, "{key}.unread") == text
+}
+
+test "a damaged save is put aside, and its cupboard starts afresh" {
+  set_time_limit(120s)
+  tab = browser_with("games", listed([friendly, ending]))
+  tab.visit("/?deal=12")
+  introduce(tab, "Edna")
+  key = tab.stored_keys(:local).first_where(it => it != "games") else panic("the move was saved")
+  spoiled = tab.stored(:local, key)?.replace(":12,", each(":0,", ":7,")) else panic("it's listed")
+  tab.store(:local, key, spoiled)
+  expect standing_at(tab, "/?deal=7") == "The end ♥41 ♥44" and tab.is_visible(notice)
+  expect standing_at(tab, "/?deal=12").starts_with("Episode 1 of 10") and not tab.is_visible(notice)
+  introduce(tab, "Ada")
+  expect standing_at(tab, "/") == "Episode 2 of 10 ♥20 ♥8" and not tab.is_visible(notice)
+  expect tab.stored(:local, "{key}.unread") == spoiled
+}
