@@ -1,6 +1,6 @@
-import json
+import random
 import test_tabs { BrowserTab, css, open_blank_tab, open_tab }
-import ./playing { heading, introduce, scores, stored_in }
+import ./playing { heading, introduce, scores }
 
 with test_tabs
 
@@ -61,4 +61,29 @@ test "a damaged save is put aside, and its cupboard starts afresh" {
   introduce(tab, "Ada")
   expect standing_at(tab, "/") == "Episode 2 of 10 ♥20 ♥8" and not tab.is_visible(notice)
   expect tab.stored(:local, "{key}.unread") == spoiled
+}
+
+// Replaces some of a text with something that may upset a reader of JSON.
+fn spoil(text: Str, edit rng: random.Rng) -> Text {
+  junk = ["", "0", "7", "-", "x", ",", `"`, `\`, "[", "]", `{`, `}`, `},{`, "null", "é"]
+  from = rng.below(text.size)
+  to = min(from + [0, 1, 2, 40][rng.below(4)], text.size)
+  "{text[..from]}{junk[rng.below(junk.size)]}{text[to..]}"
+}
+
+test "whatever happens to one cupboard's save, old or new, the games on either side of it open" {
+  set_time_limit(120s)
+  var rng = random.new(each(0..3))
+  unfinished = `{"deal_number":9999,"moves":[0]}`
+  tab = browser_with("games", listed([unfinished, ending]))
+  others = ["/?deal=9999", "/?deal=7"]
+  games = others.map(address => standing_at(tab, address))
+  tab.visit("/?deal=12&with=friend&moves=Ada")
+  key = tab.stored_keys(:local).first_where(it => it != "games") else panic("the link was saved")
+  newer = tab.stored(:local, key) else panic("it's listed")
+  for _ in 0..5 {
+    tab.store(:local, "games", listed([unfinished, spoil(friendly, edit rng), ending]))
+    tab.store(:local, key, spoil(newer, edit rng))
+    expect others.map(address => standing_at(tab, address)) == games
+  }
 }
