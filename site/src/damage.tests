@@ -30,7 +30,8 @@ test "the games in an older list open as they stood, and a new tab opens the lat
 
 test "a damaged game in an older list costs only itself, and the page says so once" {
   set_time_limit(120s)
-  spoiled = each(friendly.replace("16", "20"), friendly.replace(":12", ":0"))
+  spoiled =
+    each(friendly.replace("16", "20"), friendly.replace(":12", ":0"), friendly.replace(":12", ":7"))
   text = listed([spoiled, ending])
   tab = browser_with("games", text)
   expect standing_at(tab, "/?deal=7") == "The end ♥41 ♥44" and tab.is_visible(notice)

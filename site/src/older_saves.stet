@@ -2,6 +2,8 @@
 import json { Json }
 import storage
 import ./archive { Save, SavedGame }
+import ./deal { DealNumber, deal }
+import ./game { replay }
 
 // The game that changed last comes first.
 pub data GameList { games: List<SavedGame> }
@@ -14,10 +16,41 @@ live listed =
   storage.slot("games", GameList { games: if @single.found is some(only) { [only] } else { [] } })
 
 pub fn read() -> List<Save> {
-  if @listed.is_unreadable {
-    _ = Storage.set(:local, "games.unread", Storage.get(:local, "games"))
+  games = one_for_each_cupboard(
+    if @listed.is_unreadable {
+      salvage(Storage.get(:local, "games") else "")
+    } else {
+      @listed.value.games
+    }
+  )
+  List.filled_by(games.size, at => Save { game: games[at], history: [], order: -at })
+}
+
+pub fn damaged_keys() -> List<Text> {
+  var keys = List<Text>()
+  if @single.is_unreadable { keys.push("game") }
+  if @listed.is_unreadable or read().size < @listed.value.games.size { keys.push("games") }
+  keys
+}
+
+// The games that can still be read in a damaged list. Each lies between two braces, with no others
+// inside it, so they can be told apart even if the text is no longer JSON.
+fn salvage(text: Str) -> List<SavedGame> {
+  text.split('{').list().filter_map(part => json.try_decode<SavedGame>("\{{part.cut('}').0}}"))
+}
+
+// Damage to a game's number can put it in another's cupboard. The one that fits best there is kept.
+fn one_for_each_cupboard(games: [SavedGame]) -> List<SavedGame> {
+  var kept = Map<DealNumber, SavedGame>()
+  for game in games {
+    if kept.get(game.deal_number) is some(other) and fit(other) >= fit(game) { continue }
+    kept[game.deal_number] = game
   }
 
-  games = @listed.value.games
-  List.filled_by(games.size, at => Save { game: games[at], history: [], order: -at })
+  kept.values()
+}
+
+fn fit(game: SavedGame) -> (Bool, Int) {
+  turns = replay(deal(game.deal_number), game.moves).turns.size
+  (turns == game.moves.size, turns)
 }

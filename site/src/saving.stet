@@ -15,12 +15,14 @@ import ./link { GameLink }
 import ./older_saves
 
 pub const key_prefix = "saves/"
+const aside_suffix = ".unread"
 
 live tabs_deal = storage.slot<DealNumber?>("cupboard", none, area: :session)
 
 // The games that the browser wouldn't store, which last as long as the page.
 var unstored = Map<DealNumber, Save>()
 
+// A key has none if its text is damaged.
 var stored = stored_saves(Map())
 pub var archive = gather()
 
@@ -55,7 +57,7 @@ fn store(new: Save) {
   cupboard = new.game.deal_number
   if Storage.set(:local, "{key_prefix}{cupboard}/{page.uuid()}", json.encode(new)) {
     for key, outranked in @stored {
-      if outranked.game.deal_number == cupboard { _ = Storage.set(:local, key, none) }
+      if outranked?.game.deal_number == cupboard { _ = Storage.set(:local, key, none) }
     }
   } else {
     // Without a time of its own, it gives way to any change that another tab manages to store.
@@ -72,21 +74,45 @@ task warn_while_unstored {
 }
 
 fn gather() -> Archive {
-  Archive(@unstored.values() + @stored.values() + older_saves.read())
+  // If a cupboard's save is damaged, the older game that it replaced mustn't come back.
+  damaged = damaged_keys()
+  older = older_saves.read().filter(save => not damaged.any(key => is_key_for(key, save)))
+  Archive(@unstored.values() + @stored.values().filter_map(save => save) + older)
 }
 
 // The page writes each key only once, so it's quicker to reuse those that are `known`.
-fn stored_saves(take known: Map<Text, Save>) -> Map<Text, Save> {
-  var saves = Map<Text, Save>()
+fn stored_saves(take known: Map<Text, Save?>) -> Map<Text, Save?> {
+  var saves = Map<Text, Save?>()
   for key in Storage.keys(:local) {
-    if not key.starts_with(key_prefix) { continue }
-    saves[key] = known.swap_remove(key) else read(key) else continue
+    if key.starts_with(key_prefix) and not key.ends_with(aside_suffix) {
+      saves[key] = known.swap_remove(key) else read(key)
+    }
   }
 
   saves
 }
 
-fn read(key: Str) -> Save? { json.try_decode<Save>(try Storage.get(:local, key)) }
+fn read(key: Str) -> Save? {
+  save = try json.try_decode<Save>(try Storage.get(:local, key))
+  if is_key_for(key, save) { save } else { none }
+}
+
+fn is_key_for(key: Str, save: Save) -> Bool { key.starts_with("{key_prefix}{save.game.deal_number}/") }
+
+fn damaged_keys() -> List<Text> { @stored.keys().filter(key => @stored.get(key) is some(none)) }
+
+// Damaged text stays where it is. Its copy shows that the page has already reported it.
+task put_damage_aside {
+  var is_news = false
+  for key in older_saves.damaged_keys() + damaged_keys() {
+    text = Storage.get(:local, key)
+    if Storage.get(:local, key + aside_suffix) == text { continue }
+    _ = Storage.set(:local, key + aside_suffix, text)
+    is_news = true
+  }
+
+  if is_news { toasts.show("A saved game couldn't be read.", kind: :warning, duration: 0s) }
+}
 
 // An address such as "?deal=7" names the cupboard. Otherwise a tab stays in the one that it had,
 // and a new tab goes on with the latest game.
