@@ -1,9 +1,13 @@
-import test_tabs { css, wait }
+import test_tabs { BrowserTab, css, open_tab, wait }
 import ./playing { drawer, introduce, open_first_cupboard, scores, start_game }
 
 with test_tabs
 
 const go_back = "Or go back to an unfinished game"
+
+const ending = [
+  "Clyde", "Ingrid", "Stew", "Edna", "Lottie", "Jarvis", "Norma", "Rita", "Hugo", "Midge",
+]
 
 test "you can go back to a game that you left, and its rival goes on from there" {
   tab = open_first_cupboard()
@@ -38,4 +42,27 @@ test "a number that isn't a cupboard's is answered with those that are" {
   tab = open_first_cupboard()
   start_game(tab, "Kevin", each("0", "-1", "10000"))
   expect tab.is_visible("Choose a number from 1 to 9999.")
+}
+
+const finished_warning = "This will replace your finished game in that cupboard."
+
+fn warnings(tab: BrowserTab) -> List<Text> { tab.texts(css("dialog [role=status]")) }
+
+test "the dialog warns before it replaces a finished game, from its own cupboard or another" {
+  tab = open_tab("/?deal=7&with=marge&moves={ending.join(",")}")
+  tab.click("Play again")
+  tab.type("Cupboard number", "7")
+  expect warnings(tab) == [finished_warning]
+  tab.type("Cupboard number", "8")
+  expect warnings(tab) == []
+  tab.click("Cancel")
+  tab.reload()
+  expect scores(tab) == ["♥41", "♥44"]
+
+  tab.visit("/?deal=12")
+  tab.click("New game")
+  tab.type("Cupboard number", "7")
+  expect warnings(tab) == [finished_warning]
+  tab.click("Open the cupboard")
+  expect scores(tab) == ["♥14", "♥14"] and tab.address() == "/?deal=7"
 }
