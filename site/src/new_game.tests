@@ -1,5 +1,5 @@
 import test_tabs { BrowserTab, css, open_tab, wait }
-import ./playing { drawer, introduce, open_first_cupboard, scores, start_game }
+import ./playing { drawer, introduce, open_first_cupboard, open_saved, scores, start_game }
 
 with test_tabs
 
@@ -65,4 +65,17 @@ test "the dialog warns before it replaces a finished game, from its own cupboard
   expect warnings(tab) == [finished_warning]
   tab.click("Open the cupboard")
   expect scores(tab) == ["♥14", "♥14"] and tab.address() == "/?deal=7"
+}
+
+test "the dialog warns just when a move would be lost, however far the game has got" {
+  set_time_limit(120s)
+  moves = each(0..=ending.size)
+  tab = open_saved(7, "", ending[..moves].join(" "))
+  tab.click("New game")
+  tab.type("Cupboard number", "7")
+  expect warnings(tab) == match moves {
+    0 => []
+    10 => [finished_warning]
+    else => ["This will replace your unfinished game in that cupboard."]
+  }
 }
