@@ -2,6 +2,7 @@
 import widgets/dialog
 import ./archive { SavedGame }
 import ./deal { DealNumber }
+import ./game { turn_count }
 import ./rival { Rival }
 import ./saving { random_deal }
 import ./session
@@ -15,8 +16,8 @@ table blurb(rival: Rival) -> Str {
 pub view NewGame(on.close) {
   var rival = session.rival
   var number: DealNumber? = random_deal()
-  live unfinished = saving.archive.unfinished()
-  live elsewhere = @unfinished.filter(game => game.deal_number != session.deal_number)
+  live elsewhere =
+    saving.archive.unfinished().filter(game => game.deal_number != session.deal_number)
 
   fn start(cupboard: DealNumber) {
     session.start(cupboard, @rival)
@@ -52,8 +53,8 @@ pub view NewGame(on.close) {
         />
         <small>"Enter {session.deal_number} to have the same pieces again."</small>
       </label>
-      if @unfinished.any(game => game.deal_number == @number) {
-        <p role="status">"This will replace your unfinished game in that cupboard."</p>
+      if @number is some(cupboard) and warning_for(cupboard) is some(warning) {
+        <p role="status">{warning}</p>
       }
       if not @elsewhere.is_empty() {
         <details>
@@ -77,6 +78,13 @@ pub view NewGame(on.close) {
       </footer>
     </form>
   </dialog.Dialog>
+}
+
+fn warning_for(cupboard: DealNumber) -> Text? {
+  game = try saving.archive.find(cupboard)
+  if game.moves.is_empty() { return none }
+  progress = if game.moves.size < turn_count { "unfinished" } else { "finished" }
+  "This will replace your {progress} game in that cupboard."
 }
 
 fn label(game: SavedGame) -> Text {
