@@ -1,5 +1,5 @@
-import test_tabs
-import ./playing { drawer, open_first_cupboard, scores, status }
+import test_tabs { BrowserTab }
+import ./playing { drawer, heading, open_first_cupboard, open_lost_game, scores, status }
 
 with test_tabs
 
@@ -22,4 +22,20 @@ test "the keys do nothing behind a dialog" {
   tab.press("i")
   tab.press("escape")
   expect tab.is_visible("Introduce Ada")
+}
+
+fn hold(tab: BrowserTab, keys: Str, repeats: Int) {
+  held = keys.split('+').list()
+  for key in held { tab.key_down(key) }
+  for _ in 0..repeats { tab.key_repeat(held[held.size - 1]) }
+  for key in reverse held { tab.key_up(key) }
+}
+
+test "holding Ctrl+Z takes back only one choice" {
+  tab = open_lost_game()
+  hold(tab, "ctrl+z", 10)
+  if each(true, false) { tab.reload() }
+  expect heading(tab) == "Episode 9 of 10" and scores(tab) == ["♥39", "♥33"]
+  hold(tab, "ctrl+z", 0)
+  expect heading(tab) == "Episode 7 of 10" and scores(tab) == ["♥35", "♥29"]
 }
