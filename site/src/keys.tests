@@ -1,5 +1,7 @@
 import test_tabs { BrowserTab }
-import ./playing { drawer, heading, open_first_cupboard, open_lost_game, scores, status }
+import ./playing {
+  drawer, heading, open_first_cupboard, open_friends_game, open_lost_game, scores, status,
+}
 
 with test_tabs
 
@@ -38,4 +40,23 @@ test "holding Ctrl+Z takes back only one choice" {
   expect heading(tab) == "Episode 9 of 10" and scores(tab) == ["♥39", "♥33"]
   hold(tab, "ctrl+z", 0)
   expect heading(tab) == "Episode 7 of 10" and scores(tab) == ["♥35", "♥29"]
+}
+
+test "however long a shortcut is held, it takes back no more than one press does" {
+  set_time_limit(120s)
+  (tab, modifier) = (open_friends_game(), each("ctrl", "meta"))
+  for command in commands {
+    for repeats in [1, 3] {
+      spares = drawer(tab).size
+      hold(tab, command.keys.replace("mod", modifier), repeats)
+      taken_back = drawer(tab).size - spares
+      expect taken_back == if command.id == :undo { 1 } else { 0 }
+    }
+  }
+}
+
+test "a held arrow goes on through the drawer" {
+  tab = open_first_cupboard()
+  hold(tab, "right", 2)
+  expect tab.is_visible("Introduce Ingrid")
 }
