@@ -26,7 +26,7 @@ pub fn press(event: KeyEvent) {
     :put_back => session.select(none)
     :next_line => theater.next_beat()
     :skip => theater.skip()
-    :undo => session.undo()
+    :undo => if not event.repeat { session.undo() }
   }
 }
 
