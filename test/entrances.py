@@ -72,6 +72,45 @@ def pick_hugo(tab):
     tab.click("Hugo")
 
 
+def pick_a_lid_on_a_phone(tab):
+    tab.call("Emulation.setDeviceMetricsOverride", width=390, height=900, deviceScaleFactor=1, mobile=False)
+    tab.visit(FOUR_MOVES)
+    tab.run("goTo(2000)")
+    tab.click("Khalid")
+
+
+def line_of_hugos_episode(line):
+    def play(tab):
+        pick_hugo(tab)
+        tab.run("goTo(2000)")
+        tab.click("Introduce Hugo")
+        tab.click("Pause")
+        for _ in range(line):
+            tab.run("goTo(2000)")
+            tab.click("Next line")
+
+    play.__name__ = f"line_{line}_of_hugos_episode"
+    return play
+
+
+def all_is_drawn_where_its_styles_say(tab):
+    tab.run("goTo(300)")
+    moving = picture(tab)
+    tab.run("""
+        const animations = document.querySelector('.cupboard').getAnimations({ subtree: true })
+        const poses = animations.map(({ effect: { target } }) => {
+            const { translate, rotate, scale, transform, opacity, filter } = getComputedStyle(target)
+            return [target, { translate, rotate, scale, transform, opacity, filter }]
+        })
+        for (const [target, pose] of poses) {
+            Object.assign(target.style, pose, { animation: 'none', transition: 'none' })
+        }
+        nextFrame().then(nextFrame)
+    """)
+    # Edges are smoothed differently on the move. A tag, for comparison, has about 2,000 pixels.
+    return differences(tab, moving, picture(tab)) < 500
+
+
 def nobody_climbs_the_left_edge(tab):
     # No piece belongs there, and this leaves out the confetti, which does.
     tab.run("document.querySelectorAll('.confetti').forEach(it => it.style.display = 'none')")
@@ -99,6 +138,9 @@ CASES = [
     (open_the_ending, nobody_climbs_the_left_edge),
     (pick_hugo, nobody_climbs_the_left_edge),
     (open_the_ending, everyone_climbs_straight_up),
+] + [
+    (scene, all_is_drawn_where_its_styles_say)
+    for scene in [open_the_ending, pick_hugo, pick_a_lid_on_a_phone, *map(line_of_hugos_episode, range(7))]
 ]
 
 failures = 0
