@@ -10,7 +10,9 @@
 .name-tag tspan { fill: var(--tag-heart) }
 
 @media (prefers-reduced-motion: no-preference) {
-  .resident, .name-tag { transition: translate 0.6s cubic-bezier(0.4, 0, 0.3, 1.15), filter 0.3s, opacity 0.3s; animation: climb-in 0.7s ease-out }
+  .resident, .name-tag { transition: translate 0.6s cubic-bezier(0.4, 0, 0.3, 1.15), filter 0.3s, opacity 0.3s }
+  /* This needs a group of its own. Chromium ignores an SVG element's translate while it animates its transform. */
+  .entrance { animation: climb-in 0.7s ease-out }
   .figure.smitten, .only-planned .figure { animation: sway 0.6s ease-in-out infinite alternate }
   .figure.shocked { animation: shudder 0.12s 5 alternate }
   .figure.weeping { animation: shudder 0.25s infinite alternate }

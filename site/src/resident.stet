@@ -25,16 +25,18 @@ pub view Resident(actor: Actor, shelves: Shelves) {
     style.translate="{actor.at.x}px {actor.at.y}px"
     style.--offbeat="{-730 * actor.id}ms"
   >
-    <g class="figure {mood.name}">
-      match piece.kind {
-        :tub => <Tub piece={piece} mood={mood}/>
-        :lid => <Lid
-          piece={piece}
-          mood={mood}
-          is_seated={actor.is_seated}
-          has_suitcase={actor.has_suitcase}
-        />
-      }
+    <g class="entrance">
+      <g class="figure {mood.name}">
+        match piece.kind {
+          :tub => <Tub piece={piece} mood={mood}/>
+          :lid => <Lid
+            piece={piece}
+            mood={mood}
+            is_seated={actor.is_seated}
+            has_suitcase={actor.has_suitcase}
+          />
+        }
+      </g>
     </g>
   </g>
 }
@@ -58,10 +60,18 @@ pub view NameTag(actor: Actor, shelves: Shelves) {
     style.translate="{tag.center.x}px {tag.center.y}px"
     on.click={session.select(actor.id)}
   >
-    <path class="pointer" d="M-16 0L0 {tag.tip}L16 0Z"/>
-    <rect x={-tag.width / 2.0} y={-tag_height / 2.0} width={tag.width} height={tag_height} rx="4"/>
-    // This one has no edge, and hides the label's where the pointer joins it.
-    <path d="M-16 0L0 {tag.tip}L16 0Z"/>
-    <text y="5">"{shelves.name(actor.id)} "<tspan>{tag.hearts}</tspan></text>
+    <g class="entrance">
+      <path class="pointer" d="M-16 0L0 {tag.tip}L16 0Z"/>
+      <rect
+        x={-tag.width / 2.0}
+        y={-tag_height / 2.0}
+        width={tag.width}
+        height={tag_height}
+        rx="4"
+      />
+      // This one has no edge, and hides the label's where the pointer joins it.
+      <path d="M-16 0L0 {tag.tip}L16 0Z"/>
+      <text y="5">"{shelves.name(actor.id)} "<tspan>{tag.hearts}</tspan></text>
+    </g>
   </g>
 }

@@ -97,7 +97,9 @@ fn read(key: Str) -> Save? {
   if is_key_for(key, save) { save } else { none }
 }
 
-fn is_key_for(key: Str, save: Save) -> Bool { key.starts_with("{key_prefix}{save.game.deal_number}/") }
+fn is_key_for(key: Str, save: Save) -> Bool {
+  key.starts_with("{key_prefix}{save.game.deal_number}/")
+}
 
 fn damaged_keys() -> List<Text> { @stored.keys().filter(key => @stored.get(key) is some(none)) }
 
@@ -111,7 +113,9 @@ task put_damage_aside {
     is_news = true
   }
 
-  if is_news { toasts.show("A saved game couldn't be read.", kind: :warning, duration: 0s) }
+  if is_news {
+    toasts.show("A saved game couldn't be read.", kind: :warning, duration: 0s)
+  }
 }
 
 // An address such as "?deal=7" names the cupboard. Otherwise a tab stays in the one that it had,

@@ -29,6 +29,9 @@ pub var game = replay(deal(@deal_number), @last_seen.moves)
 pub var selected: Id? = none
 var touched: Id? = none
 
+// The pieces of a link's game make an entrance of their own, and don't slide over from the last's.
+pub var links_taken_up = 0
+
 pub live as_saved = SavedGame { deal_number: @deal_number, rival: @rival, moves: @game.moves() }
 
 // The game that the cupboard and the scoreboard show. Nothing saves it.
@@ -109,6 +112,7 @@ pub fn resume(take saved: SavedGame) {
 
 // Puts a link's game in the place of this one, which is in the same cupboard.
 pub fn take_up(linked: SavedGame) {
+  @links_taken_up += 1
   open(linked)
   save(@last_seen)
 }
