@@ -1,5 +1,5 @@
 #!/usr/bin/env python3
-"""Two real tabs save while one of them is loading or busy. This takes about two minutes.
+"""Two real tabs save while one of them is loading or busy. This takes over a minute.
 
     stet build && SITE=site/tmp/site slow/two_tabs.py
 """
