@@ -42,8 +42,6 @@ pub fn Save.outranks(self, other: Save) -> Bool {
     or any at in 0..other.history.size { gets_in_first(other.history, @history, at) }
 
   for at, time in @history {
-    invariant at <= other.history.size and @history[..at] == other.history[..at]
-
     prove other.history.get(at) == time
       or gets_in_first(@history, other.history, at)
       or gets_in_first(other.history, @history, at)
