@@ -1,6 +1,6 @@
 import random
 import test_tabs { BrowserTab, css, open_blank_tab, open_tab }
-import ./playing { heading, introduce, scores }
+import ./playing { browser_with, heading, introduce, morals, open_hindsight, scores }
 
 with test_tabs
 
@@ -10,12 +10,6 @@ const friendly = `{"deal_number":12,"moves":[0,12,16]}`
 
 // As the page kept them when they were all in one list.
 fn listed(games: [Str]) -> Text { `{"games":[` + games.join(",") + "]}" }
-
-fn browser_with(key: Str, text: Str) -> BrowserTab {
-  tab = open_blank_tab()
-  tab.store(:local, key, text)
-  tab
-}
 
 fn standing_at(tab: BrowserTab, address: Str) -> Text {
   tab.visit(address)
@@ -87,4 +81,25 @@ test "whatever happens to one cupboard's save, old or new, the games on either s
     tab.store(:local, key, spoil(newer, edit rng))
     expect others.map(address => standing_at(tab, address)) == games
   }
+}
+
+test "a game in an older list has its Hindsight and its warning, and goes on in any tab" {
+  set_time_limit(120s)
+  tab = browser_with("games", listed([ending]))
+  tab.visit("/?deal=7")
+  other = open_tab("/?deal=7")
+  open_hindsight(tab)
+  expect morals(tab) == ["Your last chance to win was episode 9."]
+  tab.click("New game")
+  tab.type("Cupboard number", "7")
+  expect tab.is_visible("This will replace your finished game in that cupboard.")
+  tab.click("Cancel")
+
+  other.click("Undo")
+  tab.click("Play from here, episode 3")
+  tab.click("Rewrite the ending")
+  expect heading(tab) == "Episode 9 of 10"
+  expect tab.is_visible("This game went on in another tab. Here's how it stands now.")
+  expect standing_at(tab, "/") == "Episode 9 of 10 ♥39 ♥33"
+  expect tab.stored(:local, "games") == listed([ending])
 }

@@ -94,7 +94,8 @@ test "in a friend's dream, both add their best pieces" {
 
 test "a paused dream goes a line at a time, as the same turns do when they're real" {
   set_time_limit(120s)
-  real = open_saved(7, "marge", "Clyde Ingrid Stew Edna Lottie Jarvis Hugo Rita Khalid Fern")
+  dreamed_moves = "Clyde Ingrid Stew Edna Lottie Jarvis Hugo Rita Khalid Fern"
+  real = open_saved(7, "marge", dreamed_moves, browser: "another")
   tab = open_lost_game()
   begin_dream(tab, 7)
   tab.click("Pause")

@@ -1,5 +1,5 @@
 import test_tabs { BrowserTab, css, wait }
-import ./playing { drawer, introduce, open_first_cupboard, scores, start_game, status }
+import ./playing { drawer, introduce, open_first_cupboard, open_saved, scores, start_game, status }
 
 with test_tabs
 
@@ -47,9 +47,7 @@ test "even the Landlady can be beaten" {
 }
 
 test "level scores are a draw" {
-  tab = open_first_cupboard()
-  tab.store(:local, "game", `{"deal_number":7,"rival":null,"moves":[2,8,11,17,4,9,10,7,5,12]}`)
-  tab.visit("/")
+  tab = open_saved(7, "", "Clyde Ingrid Lottie Stew Edna Jarvis Khalid Hugo Fern Midge")
   expect hearts_on(tab, ".name-tag.first") == 42 and hearts_on(tab, ".name-tag.second") == 42
   expect status(tab) == "It's a draw, at 42 hearts each." and tab.is_visible("Joint custody!")
 }

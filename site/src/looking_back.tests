@@ -45,7 +45,10 @@ test "Play from here leaves the game just as enough presses of Undo do" {
   for _ in 0..presses { tab.click("Undo") }
   undone = (saved_games(tab), tab.screen())
 
-  for key in tab.stored_keys(:local) { tab.store(:local, key, finished.get(key), is_heard: false) }
+  for key in tab.stored_keys(:local) + finished.keys() {
+    tab.store(:local, key, finished.get(key), is_heard: false)
+  }
+
   tab.reload()
   open_hindsight(tab)
   agree_to_play_from(tab, episode)

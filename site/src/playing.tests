@@ -12,12 +12,9 @@
 //            Khalid  large square red lid         shape, size
 //            Jarvis  large round yellow tub       size, color    and nine more
 import json
-import test_tabs { BrowserTab, css, open_tab, wait }
+import test_tabs { BrowserTab, css, open_blank_tab, open_tab, wait }
 import ./archive { Save, SavedGame }
 import ./deal { deal }
-import ./older_saves { GameList }
-import ./pieces { Id }
-import ./rival { Rival }
 
 pub fn open_first_cupboard() -> BrowserTab { open_tab("/?deal=1") }
 
@@ -50,19 +47,25 @@ pub fn saved_games(tab: BrowserTab) -> List<SavedGame> {
   stored_in(tab).values().filter_map(text => json.try_decode<Save>(text)?.game)
 }
 
-// Opens a game that was saved earlier. `rival` is as a save has it, such as "marge", or is empty.
-pub fn open_saved(number: Int, rival: Str, names: Str) -> BrowserTab {
-  cast = deal(number).shelves.cast.pieces
-  moves = names.split(' ').list().filter_map(name => cast.find_where(it => it.name == name))
-  game = SavedGame {
-    deal_number: number,
-    rival: Rival.from_name(rival),
-    moves: moves.map(id => Id(id)),
-  }
+// A blank tab, whose browser has this text in its storage.
+pub fn browser_with(key: Str, text: Str, browser: Str = "tab") -> BrowserTab {
+  tab = open_blank_tab(browser: browser)
+  tab.store(:local, key, text)
+  tab
+}
 
-  tab = open_tab("/?deal={number}")
-  tab.store(:local, "games", json.encode(GameList { games: [game] }))
-  tab.reload()
+// Opens a game from a save in today's format. `rival` is as a save has it, such as "marge", or is
+// empty.
+pub fn open_saved(number: Int, rival: Str, names: Str, browser: Str = "tab") -> BrowserTab {
+  cast = deal(number).shelves.cast.pieces
+  ids = names.split(' ').list().filter_map(name => cast.find_where(it => it.name == name))
+  moves = ids.map(id => "{id}").join(",")
+  opponent = if rival.is_empty() { "" } else { "\"rival\":\"{rival}\"," }
+  save = """
+    \{"game":\{"deal_number":{number},{opponent}"moves":[{moves}]},"history":[1000],"order":1000}
+    """
+  tab = browser_with("saves/{number}/a", save, browser: browser)
+  tab.visit("/?deal={number}")
   tab
 }
 

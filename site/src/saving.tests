@@ -1,8 +1,10 @@
 import random
 import test_tabs { BrowserTab, css, open_tab, wait }
+import time
 import ./lagging { LaggingTabs }
 import ./playing {
-  drawer, heading, introduce, open_first_cupboard, saved_games, scores, start_game, stored_in,
+  drawer, heading, introduce, open_first_cupboard, open_saved, saved_games, scores, start_game,
+  stored_in,
 }
 
 with test_tabs
@@ -383,4 +385,14 @@ test "a move that there was no room for doesn't erase one that another tab store
   expect b.is_visible(catching_up)
   start_game(b, "A friend", "1")
   expect after_reloading(edit browser, [a]) == ["Episode 3 of 10 ♥18 ♥17"]
+}
+
+test "a save has its game, the time of each change, and its order" {
+  tab = open_saved(7, "marge", "Clyde Ingrid")
+  introduce(tab, "Stew")
+  [(key, text)] = stored_in(tab).map((key, text) => (key, text)) else panic("there's one save")
+  now = json.try_decode<Save>(text)?.order else panic("it can be read")
+  expect key.starts_with("saves/7/") and time.date(Moment.from_ms(now)).year == 2027
+  expect text.replace("{now}", "NOW")
+    == `{"game":{"deal_number":7,"rival":"marge","moves":[2,8,17]},"history":[1000,NOW],"order":NOW}`
 }
