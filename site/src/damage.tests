@@ -1,20 +1,18 @@
 import random
 import test_tabs { BrowserTab, css, open_blank_tab, open_tab }
-import ./playing { browser_with, heading, introduce, morals, open_hindsight, scores }
+import ./playing {
+  browser_with, catching_up, heading, introduce, morals, open_hindsight, scores, standing_at,
+}
+import ./samples { game_json, lost_game }
 
 with test_tabs
 
 const notice = "A saved game couldn't be read."
-const ending = `{"deal_number":7,"rival":"marge","moves":[2,8,17,4,11,9,13,16,7,12]}`
+const ending = game_json(7, "marge", lost_game.join(" "))
 const friendly = `{"deal_number":12,"moves":[0,12,16]}`
 
 // As the page kept them when they were all in one list.
 fn listed(games: [Str]) -> Text { `{"games":[` + games.join(",") + "]}" }
-
-fn standing_at(tab: BrowserTab, address: Str) -> Text {
-  tab.visit(address)
-  "{heading(tab)} {scores(tab).join(" ")}"
-}
 
 test "the games in an older list open as they stood, and a new tab opens the latest" {
   tab = browser_with("games", listed([friendly, ending]))
@@ -99,7 +97,7 @@ test "a game in an older list has its Hindsight and its warning, and goes on in 
   tab.click("Play from here, episode 3")
   tab.click("Rewrite the ending")
   expect heading(tab) == "Episode 9 of 10"
-  expect tab.is_visible("This game went on in another tab. Here's how it stands now.")
+  expect tab.is_visible(catching_up)
   expect standing_at(tab, "/") == "Episode 9 of 10 ♥39 ♥33"
   expect tab.stored(:local, "games") == listed([ending])
 }

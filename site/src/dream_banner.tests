@@ -1,6 +1,6 @@
 import test_tabs { BrowserTab, css, open_tab, wait }
 import ./playing {
-  heading, morals, open_friends_game, open_hindsight, open_lost_game, open_saved, scores,
+  heading, morals, open_friends_game, open_hindsight, open_lost_game, open_saved, recap, scores,
   start_game, status, stored_in,
 }
 
@@ -46,7 +46,7 @@ test "a dream plays the other ending, and rests on its score" {
   expect scores(tab) == ["♥42", "♥38"] and banner(tab).size == 1
   expect status(tab) == "You win, by 42 hearts to 38. But it was all a dream."
   expect tab.texts(css(".household small")) == ["0 turns left", "0 turns left"]
-  expect tab.texts(css(".recap b"))[0] == "10. Aunt Marge added Midge"
+  expect recap(tab).last() == "10. Aunt Marge added Midge"
 }
 
 test "waking or reloading at any moment finds the real ending, with nothing saved" {
@@ -131,7 +131,7 @@ test "Undo, a rerun and a new game each end the dream, and are about the real ga
     0 => {
       tab.click("Undo")
       expect heading(tab) == "Episode 9 of 10"
-      expect tab.texts(css(".recap b"))[1] == "7. You added Norma"
+      expect recap(tab)[6] == "7. You added Norma"
     }
     1 => {
       tab.click("Rewatch episode 7")

@@ -1,8 +1,9 @@
 import random
+import ./samples { lost_game }
 
-const whole_game = "Clyde,Ingrid,Stew,Edna,Lottie,Jarvis,Norma,Rita,Hugo,Midge"
+const whole_game = lost_game.join(",")
 
-fn game_in(cupboard: Str, opponent: Str, moves: Str) -> SavedGame? {
+fn read_link(cupboard: Str, opponent: Str, moves: Str) -> SavedGame? {
   GameLink { cupboard, opponent, moves }.game()
 }
 
@@ -13,28 +14,28 @@ expect link_to(SavedGame { deal_number: 12, rival: none, moves: [0] }).query()
   == "?deal=12&with=friend&moves=Ada"
 
 test "capitals don't matter" {
-  expect game_in("12", "Friend", "ada,MIDGE,Rita")
+  expect read_link("12", "Friend", "ada,MIDGE,Rita")
     == SavedGame { deal_number: 12, rival: none, moves: [0, 12, 16] }
-  expect game_in("2", "LandLady", "bORIS")
+  expect read_link("2", "LandLady", "bORIS")
     == SavedGame { deal_number: 2, rival: :landlady, moves: [1] }
 }
 
 test "a link with any one thing wrong gives no game" {
-  expect game_in("7", "marge", whole_game)?.moves.size == 10
+  expect read_link("7", "marge", whole_game)?.moves.size == 10
   for cupboard in ["", "0", "-7", "10000", "7.0", "soup", "99999999999999999999"] {
-    expect game_in(cupboard, "marge", "Clyde") is none
+    expect read_link(cupboard, "marge", "Clyde") is none
   }
 
   for opponent in ["", "nobody", "Aunt Marge", "marge,kevin"] {
-    expect game_in("7", opponent, "Clyde") is none
+    expect read_link("7", opponent, "Clyde") is none
   }
 
   for moves in ["", ",", "Clyde,", ",Clyde", "Clyde, Ingrid", "Clyd", "Clyde,Zed", "2"] {
-    expect game_in("7", "marge", moves) is none
+    expect read_link("7", "marge", moves) is none
   }
 
   for moves in ["Ada", "Clyde,Ada", "Clyde,Ingrid,clyde", "{whole_game},Khalid"] {
-    expect game_in("7", "marge", moves) is none
+    expect read_link("7", "marge", moves) is none
   }
 }
 

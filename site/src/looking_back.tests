@@ -1,12 +1,10 @@
 import test_tabs { BrowserTab, css, open_tab, wait }
 import ./playing {
-  drawer, heading, introduce, morals, open_friends_game, open_hindsight, open_lost_game,
-  saved_games, scores, status, stored_in,
+  catching_up, drawer, heading, introduce, morals, open_friends_game, open_hindsight,
+  open_lost_game, recap, saved_games, scores, status, stored_in,
 }
 
 with test_tabs
-
-const catching_up = "This game went on in another tab. Here's how it stands now."
 
 fn agree_to_play_from(tab: BrowserTab, episode: Int) {
   tab.click("Play from here, episode {episode}")
@@ -31,7 +29,7 @@ test "Play from here asks first, and then gives you the last chance again" {
 
   introduce(tab, "Khalid")
   wait(5m)
-  expect tab.texts(css(".recap b"))[0] == "10. Aunt Marge added Fern"
+  expect recap(tab).last() == "10. Aunt Marge added Fern"
   expect status(tab) == "You win, by 42 hearts to 41."
   open_hindsight(tab)
   expect morals(tab) == ["Two of your five choices were best."]

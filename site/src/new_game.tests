@@ -1,13 +1,10 @@
 import test_tabs { BrowserTab, css, open_tab, wait }
-import ./playing { drawer, introduce, open_first_cupboard, open_saved, scores, start_game }
+import ./playing { drawer, introduce, open_first_cupboard, open_saved, recap, scores, start_game }
+import ./samples { lost_game, lost_game_link }
 
 with test_tabs
 
 const go_back = "Or go back to an unfinished game"
-
-const ending = [
-  "Clyde", "Ingrid", "Stew", "Edna", "Lottie", "Jarvis", "Norma", "Rita", "Hugo", "Midge",
-]
 
 test "you can go back to a game that you left, and its rival goes on from there" {
   tab = open_first_cupboard()
@@ -23,7 +20,7 @@ test "you can go back to a game that you left, and its rival goes on from there"
   expect scores(tab) == ["♥18", "♥14"]
   wait(5m)
   if each(true, false) { tab.reload() }
-  expect tab.texts(css(".recap b")) == ["2. Kevin added Ada", "1. You added Khalid"]
+  expect recap(tab) == ["1. You added Khalid", "2. Kevin added Ada"]
 }
 
 test "the dialog warns before it replaces an unfinished game" {
@@ -49,7 +46,7 @@ const finished_warning = "This will replace your finished game in that cupboard.
 fn warnings(tab: BrowserTab) -> List<Text> { tab.texts(css("dialog [role=status]")) }
 
 test "the dialog warns before it replaces a finished game, from its own cupboard or another" {
-  tab = open_tab("/?deal=7&with=marge&moves={ending.join(",")}")
+  tab = open_tab("/{lost_game_link(10)}")
   tab.click("Play again")
   tab.type("Cupboard number", "7")
   expect warnings(tab) == [finished_warning]
@@ -69,8 +66,8 @@ test "the dialog warns before it replaces a finished game, from its own cupboard
 
 test "the dialog warns just when a move would be lost, however far the game has got" {
   set_time_limit(120s)
-  moves = each(0..=ending.size)
-  tab = open_saved(7, "", ending[..moves].join(" "))
+  moves = each(0..=lost_game.size)
+  tab = open_saved(7, "", lost_game[..moves].join(" "))
   tab.click("New game")
   tab.type("Cupboard number", "7")
   expect warnings(tab) == match moves {

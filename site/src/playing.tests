@@ -14,7 +14,9 @@
 import json
 import test_tabs { BrowserTab, css, open_blank_tab, open_tab, wait }
 import ./archive { Save, SavedGame }
-import ./deal { deal }
+import ./samples { game_json, lost_game }
+
+pub const catching_up = "This game went on in another tab. Here's how it stands now."
 
 pub fn open_first_cupboard() -> BrowserTab { open_tab("/?deal=1") }
 
@@ -30,6 +32,22 @@ pub fn heading(tab: BrowserTab) -> Text { tab.texts(css(".prompt small")).join("
 pub fn status(tab: BrowserTab) -> Text { tab.texts(css(".prompt p")).join("") }
 
 pub fn drawer(tab: BrowserTab) -> List<Text> { tab.texts(css(".spare")) }
+
+// Such as "Episode 3 of 10 ♥18 ♥17".
+pub fn standing(tab: BrowserTab) -> Text { "{heading(tab)} {scores(tab).join(" ")}" }
+
+pub fn standing_at(tab: BrowserTab, address: Str) -> Text {
+  tab.visit(address)
+  standing(tab)
+}
+
+pub fn households(tab: BrowserTab) -> List<Text> { tab.texts(css(".household b")) }
+
+// The moves that have aired, from the first to the latest.
+pub fn recap(tab: BrowserTab) -> List<Text> { tab.texts(css(".recap b")).reversed() }
+
+// Who is playing, and the moves so far.
+pub fn game_in(tab: BrowserTab) -> List<Text> { households(tab) + recap(tab) }
 
 pub fn start_game(tab: BrowserTab, opponent: Str, cupboard: Str) {
   tab.click("New game")
@@ -57,21 +75,17 @@ pub fn browser_with(key: Str, text: Str, browser: Str = "tab") -> BrowserTab {
 // Opens a game from a save in today's format. `rival` is as a save has it, such as "marge", or is
 // empty.
 pub fn open_saved(number: Int, rival: Str, names: Str, browser: Str = "tab") -> BrowserTab {
-  cast = deal(number).shelves.cast.pieces
-  ids = names.split(' ').list().filter_map(name => cast.find_where(it => it.name == name))
-  moves = ids.map(id => "{id}").join(",")
-  opponent = if rival.is_empty() { "" } else { "\"rival\":\"{rival}\"," }
-  save = """
-    \{"game":\{"deal_number":{number},{opponent}"moves":[{moves}]},"history":[1000],"order":1000}
-    """
+  save = `{"game":` + game_json(number, rival, names) + `,"history":[1000],"order":1000}`
   tab = browser_with("saves/{number}/a", save, browser: browser)
   tab.visit("/?deal={number}")
   tab
 }
 
-// You lose to Aunt Marge, by 41 hearts to 44.
-pub fn open_lost_game() -> BrowserTab {
-  open_saved(7, "marge", "Clyde Ingrid Stew Edna Lottie Jarvis Norma Rita Hugo Midge")
+pub fn open_lost_game() -> BrowserTab { open_saved(7, "marge", lost_game.join(" ")) }
+
+// Player 2 wins, by 41 hearts to 30.
+pub fn open_friends_game() -> BrowserTab {
+  open_saved(12, "", "Ada Midge Rita Stew Norma Boris Otis Tubitha Lottie Hugo")
 }
 
 pub fn open_hindsight(tab: BrowserTab) {
@@ -80,8 +94,3 @@ pub fn open_hindsight(tab: BrowserTab) {
 }
 
 pub fn morals(tab: BrowserTab) -> List<Text> { tab.texts(css(".morals p")) }
-
-// Player 2 wins, by 41 hearts to 30.
-pub fn open_friends_game() -> BrowserTab {
-  open_saved(12, "", "Ada Midge Rita Stew Norma Boris Otis Tubitha Lottie Hugo")
-}

@@ -1,5 +1,6 @@
-// Small casts for tests whose answers are worked out by hand.
+// Small casts for tests whose answers are worked out by hand, and a game that many tests use.
 import ./cupboard { Cupboard }
+import ./deal { names }
 import ./game { Game, Turn }
 import ./pieces { Cast, Color, Feature, Id, Kind, Piece, PieceSize, Shape, Taste, cast_size }
 
@@ -47,4 +48,21 @@ pub fn two_couples() -> Cupboard {
 // The first player adds this piece to the two couples.
 pub fn turn_with(newcomer: Id) -> Turn {
   Game(two_couples()).foresee(newcomer) else panic("that piece isn't in the drawer")
+}
+
+// The game that you lose to Aunt Marge in cupboard 7, by 41 hearts to 44.
+pub const lost_game: List<Text> = [
+  "Clyde", "Ingrid", "Stew", "Edna", "Lottie", "Jarvis", "Norma", "Rita", "Hugo", "Midge",
+]
+
+// The link to that game, as it stood after so many moves.
+pub fn lost_game_link(moves: Int) -> Text {
+  "?deal=7&with=marge&moves={lost_game[..moves].join(",")}"
+}
+
+// A game as every version has saved it. `rival` is such as "marge", or is empty for a friend.
+pub fn game_json(number: Int, rival: Str, moves: Str) -> Text {
+  ids = moves.words().list().map(name => "{names.find(name) else panic("nobody has that name")}")
+  opponent = if rival.is_empty() { "" } else { "\"rival\":\"{rival}\"," }
+  "\{\"deal_number\":{number},{opponent}\"moves\":[{ids.join(",")}]}"
 }

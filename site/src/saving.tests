@@ -3,9 +3,10 @@ import test_tabs { BrowserTab, css, open_tab, wait }
 import time
 import ./lagging { LaggingTabs }
 import ./playing {
-  drawer, heading, introduce, open_first_cupboard, open_saved, saved_games, scores, start_game,
-  stored_in,
+  catching_up, drawer, game_in, heading, introduce, open_first_cupboard, open_saved, recap,
+  saved_games, scores, standing, start_game, stored_in,
 }
+import ./samples { lost_game_link }
 
 with test_tabs
 
@@ -18,9 +19,6 @@ test "a move in a friend's cupboard leaves your own game as it was" {
   tab.back()
   expect drawer(tab).size == 10 and scores(tab) == ["♥18", "♥11"]
 }
-
-// Who is playing, and the moves so far.
-fn game_in(tab: BrowserTab) -> List<Text> { tab.texts(css(".household b, .recap b")) }
 
 // Takes a turn, takes one back or starts over, and lets the episodes and the rival finish.
 fn change_game(tab: BrowserTab, cupboard: Int, edit rng: random.Rng) {
@@ -138,19 +136,16 @@ test "a reload keeps the cupboard and its moves, however they came and whatever 
   (tab, other) = (open_tab(address), open_tab("/?deal=8"))
   for step in 0..4 {
     change_game(other, 8, edit rng)
-    (tags, moves) = (tab.texts(css(".name-tag")), tab.texts(css(".recap b")))
+    (tags, moves) = (tab.texts(css(".name-tag")), recap(tab))
     tab.reload()
-    expect tab.texts(css(".name-tag")) == tags and tab.texts(css(".recap b")) == moves
+    expect tab.texts(css(".name-tag")) == tags and recap(tab) == moves
     if step == 1 { start_game(tab, "Kevin", "9") }
     change_game(tab, 10 + step, edit rng)
   }
 }
 
-const catching_up = "This game went on in another tab. Here's how it stands now."
-const with_marge = "/?deal=7&with=marge&moves=Clyde,Ingrid,Stew,Edna"
+const with_marge = "/{lost_game_link(4)}"
 const with_a_friend = "/?deal=12&with=friend&moves="
-
-fn standing(tab: BrowserTab) -> Text { "{heading(tab)} {scores(tab).join(" ")}" }
 
 fn after_reloading(edit browser: LaggingTabs, tabs: [BrowserTab]) -> List<Text> {
   browser.hear_all()
@@ -195,7 +190,7 @@ test "a link asks before it replaces a move that was made while it was loading" 
   (answer, piece) = each(("Keep my game", "Midge"), ("Open the link's game", "Rita"))
   b.click(answer)
   _ = after_reloading(edit browser, [a])
-  expect game_in(a)[2] == "2. Player 2 added {piece}" and game_in(b) == game_in(a)
+  expect recap(a).last() == "2. Player 2 added {piece}" and game_in(b) == game_in(a)
 }
 
 // Until Resume, she makes no move, as if her tab were busy.

@@ -1,7 +1,9 @@
 import test_tabs { BrowserTab, css, open_tab, wait }
 import ./playing {
-  introduce, morals, open_friends_game, open_hindsight, open_lost_game, open_saved, start_game,
+  browser_with, introduce, morals, open_friends_game, open_hindsight, open_lost_game, open_saved,
+  start_game,
 }
+import ./samples { game_json, lost_game }
 
 with test_tabs
 
@@ -81,13 +83,8 @@ test "friends who drew perfectly never had a chance to win" {
 }
 
 test "a game that the first version saved has Hindsight too, whatever follows its tenth move" {
-  tab = open_tab("/?deal=7")
-  tab.store(
-    :local,
-    "game",
-    `{"deal_number":7,"rival":"marge","moves":[2,8,17,4,11,9,13,16,7,12,5]}`,
-  )
-  tab.reload()
+  tab = browser_with("game", game_json(7, "marge", "{lost_game.join(" ")} Fern"))
+  tab.visit("/?deal=7")
   open_hindsight(tab)
   expect morals(tab) == ["Your last chance to win was episode 9."] and rows(tab).size == 5
 }

@@ -1,7 +1,9 @@
 import test_tabs { BrowserTab, becomes_true, css, open_tab, wait }
 import ./narration { damage, signed, synopsis }
 import ./pieces { everyone }
-import ./playing { drawer, introduce, open_first_cupboard, scores, start_game, status }
+import ./playing {
+  catching_up, drawer, households, introduce, open_first_cupboard, scores, start_game, status,
+}
 import ./shelves { Shelves }
 
 with test_tabs
@@ -41,7 +43,7 @@ test "a new game cuts off the old one's episode or rival, and outlasts a reload"
   fresh = drawer(tab)
   expect fresh.size == 12
   tab.reload()
-  expect drawer(tab) == fresh and tab.texts(css(".household b")) == ["You", "Aunt Marge"]
+  expect drawer(tab) == fresh and households(tab) == ["You", "Aunt Marge"]
 }
 
 test "a bad cupboard number starts nothing, and Cancel keeps the game" {
@@ -50,7 +52,7 @@ test "a bad cupboard number starts nothing, and Cancel keeps the game" {
   wait(5m)
   start_game(tab, "The Landlady", each("", "0", "10000", "soup"))
   tab.click("Cancel")
-  expect drawer(tab).size == 10 and tab.texts(css(".household b")) == ["You", "Kevin"]
+  expect drawer(tab).size == 10 and households(tab) == ["You", "Kevin"]
 }
 
 test "a reload in the middle of an episode keeps the move, and the rival answers it" {
@@ -83,15 +85,14 @@ test "two tabs play at once without disturbing each other" {
 }
 
 test "if two tabs move in one game, the second catches up and says why" {
-  notice = "This game went on in another tab. Here's how it stands now."
   (one, other) = (open_first_cupboard(), open_first_cupboard())
   introduce(one, "Khalid")
   introduce(other, "Jarvis")
-  expect scores(other) == ["♥18", "♥14"] and other.is_visible(notice)
+  expect scores(other) == ["♥18", "♥14"] and other.is_visible(catching_up)
 
   // Both rivals then make the same move, which is no clash, so the later one's episode airs too.
   expect becomes_true(1m, () => status(one) == "Enter Ada, a small square yellow lid.")
-  expect not one.is_visible(notice)
+  expect not one.is_visible(catching_up)
   wait(2m)
   expect drawer(one).size == 10 and drawer(other) == drawer(one)
 }

@@ -1,14 +1,15 @@
 import test_tabs { BrowserTab, css, open_blank_tab, open_tab, wait }
 import ./playing {
-  drawer, heading, introduce, morals, open_hindsight, open_lost_game, scores, start_game, status,
-  stored_in,
+  catching_up, drawer, heading, households, introduce, morals, open_hindsight, open_lost_game,
+  recap, scores, start_game, status, stored_in,
 }
+import ./samples { lost_game, lost_game_link }
 
 with test_tabs
 
 const copy_button = "Copy a link to this game"
-const four_moves = "?deal=7&with=marge&moves=Clyde,Ingrid,Stew,Edna"
-const ten_moves = "{four_moves},Lottie,Jarvis,Norma,Rita,Hugo,Midge"
+const four_moves = lost_game_link(4)
+const ten_moves = lost_game_link(10)
 
 // Presses the button, and returns what follows the site's address.
 fn copied_query(tab: BrowserTab) -> Text {
@@ -63,10 +64,6 @@ test "a link that can't be copied stays in view, even on a phone" with Copier = 
 
 const unreadable = "The link's game couldn't be read."
 const question = "Replace your game in cupboard 7?"
-
-fn recap(tab: BrowserTab) -> List<Text> { tab.texts(css(".recap b")).reversed() }
-
-fn households(tab: BrowserTab) -> List<Text> { tab.texts(css(".household b")) }
 
 test "a link opens its game as it stood, to play on or to take back" {
   tab = open_tab("/{four_moves}")
@@ -134,7 +131,7 @@ test "a link that can't be read makes none of its moves, and says so" {
     "with=nobody&moves=Clyde",
     "with=marge&moves=",
     "moves=Clyde",
-    "with=marge&moves=Clyde,Ingrid,Stew,Edna,Lottie,Jarvis,Norma,Rita,Hugo,Midge,Khalid",
+    "with=marge&moves={lost_game.join(",")},Khalid",
     "with=marge",
     "moves",
     "with=marge&moves=%E0%A4%A",
@@ -205,7 +202,7 @@ test "a link gives way to a move that another tab makes while it's asking" {
   asking = open_tab("/{four_moves}")
   introduce(playing, "Hugo")
   asking.click("Open the link's game")
-  expect asking.is_visible("This game went on in another tab. Here's how it stands now.")
+  expect asking.is_visible(catching_up)
   expect copied_query(asking) == "?deal=7&with=friend&moves=Fern,Hugo"
 }
 
