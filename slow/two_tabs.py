@@ -9,7 +9,7 @@ from pathlib import Path
 
 sys.dont_write_bytecode = True
 sys.path.insert(0, str(Path(__file__).parent.parent / "test"))
-from chromium import chromium
+from chromium import run_cases
 
 WITH_MARGE = "?deal=7&with=marge&moves=Clyde,Ingrid,Stew,Edna"
 WITH_A_FRIEND = "?deal=12&with=friend&moves="
@@ -103,6 +103,10 @@ def a_stall_in_the_same_cupboard(a, b, seconds):
     return has_caught_up(b) and shown == after_reloading(a, b) == ["Episode 5 of 10 ♥17 ♥28"] * 2
 
 
+def with_timing(case, timing):
+    return f"{case.__name__} {timing}", lambda a, b: case(a, b, timing)
+
+
 CASES = [
     (two_links_at_once, [0, 50, 100]),
     (a_move_as_another_cupboards_link_loads, range(50, 301, 50)),
@@ -111,12 +115,7 @@ CASES = [
     (a_stall_in_the_same_cupboard, [12]),
 ]
 
-failures = 0
-with chromium() as browser:
-    for case, timings in CASES:
-        for timing in timings:
-            with browser.fresh_tabs(2) as (a, b):
-                has_passed = case(a, b, timing)
-                print("ok  " if has_passed else "FAIL", case.__name__, timing, flush=True)
-                failures += not has_passed
-sys.exit(failures > 0)
+run_cases(
+    [with_timing(case, timing) for case, timings in CASES for timing in timings],
+    tab_count=2,
+)

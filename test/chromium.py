@@ -140,3 +140,16 @@ def chromium():
         finally:
             os.close(commands)  # That ends it.
             process.wait(PATIENCE)
+
+
+def run_cases(cases, tab_count):
+    """Runs each case in fresh tabs, and exits with 1 if any failed. A case is a name, and a function
+    that takes the tabs and returns whether it passed."""
+    failures = 0
+    with chromium() as browser:
+        for name, case in cases:
+            with browser.fresh_tabs(tab_count) as tabs:
+                has_passed = case(*tabs)
+                print("ok  " if has_passed else "FAIL", name, flush=True)
+                failures += not has_passed
+    sys.exit(failures > 0)

@@ -5,7 +5,7 @@ import json
 import sys
 
 sys.dont_write_bytecode = True
-from chromium import chromium
+from chromium import run_cases
 
 FOUR_MOVES = "?deal=7&with=marge&moves=Clyde,Ingrid,Stew,Edna"
 ENDING = FOUR_MOVES + ",Lottie,Jarvis,Norma,Rita,Hugo,Midge"
@@ -134,6 +134,16 @@ def everyone_climbs_straight_up(tab):
     )
 
 
+def in_slow_motion(scene, check):
+    def case(tab):
+        tab.call("Page.enable")
+        tab.call("Page.addScriptToEvaluateOnNewDocument", source=SLOW_MOTION)
+        scene(tab)
+        return check(tab)
+
+    return f"{scene.__name__} {check.__name__}", case
+
+
 CASES = [
     (open_the_ending, nobody_climbs_the_left_edge),
     (pick_hugo, nobody_climbs_the_left_edge),
@@ -143,14 +153,4 @@ CASES = [
     for scene in [open_the_ending, pick_hugo, pick_a_lid_on_a_phone, *map(line_of_hugos_episode, range(7))]
 ]
 
-failures = 0
-with chromium() as browser:
-    for scene, check in CASES:
-        with browser.fresh_tabs(1) as (tab,):
-            tab.call("Page.enable")
-            tab.call("Page.addScriptToEvaluateOnNewDocument", source=SLOW_MOTION)
-            scene(tab)
-            has_passed = check(tab)
-            print("ok  " if has_passed else "FAIL", scene.__name__, check.__name__, flush=True)
-            failures += not has_passed
-sys.exit(failures > 0)
+run_cases([in_slow_motion(scene, check) for scene, check in CASES], tab_count=1)
