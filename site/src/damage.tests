@@ -1,7 +1,8 @@
 import random
-import test_tabs { BrowserTab, css, open_blank_tab, open_tab }
+import test_tabs { open_tab }
 import ./playing {
-  browser_with, catching_up, heading, introduce, morals, open_hindsight, scores, standing_at,
+  browser_with, catching_up, heading, introduce, morals, open_hindsight, replace_question,
+  standing_at,
 }
 import ./samples { game_json, lost_game }
 
@@ -29,7 +30,7 @@ test "a damaged game in an older list costs only itself, and the page says so on
   expect standing_at(tab, "/?deal=7") == "The end ♥41 ♥44" and tab.is_visible(notice)
   expect tab.stored(:local, "games.unread") == text
   tab.visit("/?deal=7&with=kevin&moves=Fern,Hugo")
-  expect tab.is_visible("Replace your game in cupboard 7?") and not tab.is_visible(notice)
+  expect tab.is_visible(replace_question) and not tab.is_visible(notice)
   expect standing_at(tab, "/?deal=12").starts_with("Episode 1 of 10") and not tab.is_visible(notice)
 }
 

@@ -2,7 +2,7 @@
 // it hears of other tabs' only when it isn't loading or busy. A test's tabs have no such delay, so
 // each of these is in a browser of its own, and the test says when it hears.
 import test_tabs { BrowserTab, open_blank_tab, wait }
-import ./playing { stored_in }
+import ./playing { introduce, standing, stored_in }
 
 type Texts = Map<Text, Text>
 
@@ -53,6 +53,22 @@ pub fn LaggingTabs.hear(edit self, tab: BrowserTab) {
 
 pub fn LaggingTabs.hear_all(edit self) {
   for tab in copy @tabs { @hear(tab) }
+}
+
+// Adds these pieces one by one, and sends out each save.
+pub fn LaggingTabs.add_pieces(edit self, tab: BrowserTab, names: Str) {
+  for name in names.split(' ') {
+    introduce(tab, name)
+    tab.click("Skip")
+    @send()
+  }
+}
+
+// How each of these tabs stands once it has heard everything and been reloaded.
+pub fn LaggingTabs.after_reloading(edit self, tabs: [BrowserTab]) -> List<Text> {
+  @hear_all()
+  for tab in tabs { tab.reload() }
+  tabs.map(tab => standing(tab))
 }
 
 // Those that were written come before those that were removed.

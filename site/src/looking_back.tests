@@ -1,4 +1,4 @@
-import test_tabs { BrowserTab, css, open_tab, wait }
+import test_tabs { BrowserTab, open_tab, wait }
 import ./playing {
   catching_up, drawer, heading, introduce, morals, open_friends_game, open_hindsight,
   open_lost_game, recap, saved_games, scores, status, stored_in,

@@ -17,6 +17,11 @@ import ./archive { Save, SavedGame }
 import ./samples { game_json, lost_game }
 
 pub const catching_up = "This game went on in another tab. Here's how it stands now."
+pub const copy_button = "Copy a link to this game"
+pub const replace_question = "Replace your game in cupboard 7?"
+
+// A link to a game with a friend, which only needs its moves.
+pub const with_a_friend = "/?deal=12&with=friend&moves="
 
 pub fn open_first_cupboard() -> BrowserTab { open_tab("/?deal=1") }
 
@@ -54,6 +59,14 @@ pub fn start_game(tab: BrowserTab, opponent: Str, cupboard: Str) {
   tab.click(opponent)
   tab.type("Cupboard number", cupboard)
   tab.click("Open the cupboard")
+}
+
+// Copies a link to the game, and returns what follows the site's address.
+pub fn copied_query(tab: BrowserTab) -> Text {
+  tab.click(copy_button)
+  link = tab.copied() else panic("nothing was copied")
+  expect link.starts_with("http")
+  link.cut_last('/').1 else panic("that isn't an address")
 }
 
 pub fn stored_in(tab: BrowserTab) -> Map<Text, Text> {

@@ -1,4 +1,4 @@
-import test_tabs { BrowserTab, css, open_tab, wait }
+import test_tabs { BrowserTab, css, wait }
 import ./playing {
   browser_with, introduce, morals, open_friends_game, open_hindsight, open_lost_game, open_saved,
   start_game,

@@ -1,9 +1,7 @@
-import test_tabs { BrowserTab, becomes_true, css, open_tab, wait }
+import test_tabs { BrowserTab, css, open_tab, wait }
 import ./narration { damage, signed, synopsis }
 import ./pieces { everyone }
-import ./playing {
-  catching_up, drawer, households, introduce, open_first_cupboard, scores, start_game, status,
-}
+import ./playing { drawer, households, introduce, open_first_cupboard, scores, start_game, status }
 import ./shelves { Shelves }
 
 with test_tabs
@@ -72,29 +70,6 @@ test "a damaged save is played only as far as it's legal" {
   tab.store(:local, "game", `{"deal_number":1,"rival":null,"moves":[99]}`)
   tab.reload()
   expect drawer(tab).size == 12
-}
-
-test "two tabs play at once without disturbing each other" {
-  (one, other) = (open_tab("/?deal=5"), open_first_cupboard())
-  introduce(one, "Ada")
-  introduce(other, "Jarvis")
-  one.click("Skip")
-  other.click("Skip")
-  expect scores(one) == ["♥17", "♥11"] and scores(other) == ["♥19", "♥11"]
-  expect scores(open_tab("/")) == ["♥19", "♥11"]
-}
-
-test "if two tabs move in one game, the second catches up and says why" {
-  (one, other) = (open_first_cupboard(), open_first_cupboard())
-  introduce(one, "Khalid")
-  introduce(other, "Jarvis")
-  expect scores(other) == ["♥18", "♥14"] and other.is_visible(catching_up)
-
-  // Both rivals then make the same move, which is no clash, so the later one's episode airs too.
-  expect becomes_true(1m, () => status(one) == "Enter Ada, a small square yellow lid.")
-  expect not one.is_visible(catching_up)
-  wait(2m)
-  expect drawer(one).size == 10 and drawer(other) == drawer(one)
 }
 
 test "a game goes on when the browser has no room to save it" {

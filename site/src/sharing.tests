@@ -1,23 +1,14 @@
-import test_tabs { BrowserTab, css, open_blank_tab, open_tab, wait }
+import test_tabs { css, open_blank_tab, open_tab, wait }
 import ./playing {
-  catching_up, drawer, heading, households, introduce, morals, open_hindsight, open_lost_game,
-  recap, scores, start_game, status, stored_in,
+  copied_query, copy_button, drawer, heading, households, introduce, morals, open_hindsight,
+  open_lost_game, recap, replace_question, scores, start_game, status, stored_in,
 }
 import ./samples { lost_game, lost_game_link }
 
 with test_tabs
 
-const copy_button = "Copy a link to this game"
 const four_moves = lost_game_link(4)
 const ten_moves = lost_game_link(10)
-
-// Presses the button, and returns what follows the site's address.
-fn copied_query(tab: BrowserTab) -> Text {
-  tab.click(copy_button)
-  link = tab.copied() else panic("nothing was copied")
-  expect link.starts_with("http")
-  link.cut_last('/').1 else panic("that isn't an address")
-}
 
 test "a link is on offer once a piece has been added, and names both households' pieces" {
   tab = open_tab("/")
@@ -63,7 +54,6 @@ test "a link that can't be copied stays in view, even on a phone" with Copier = 
 }
 
 const unreadable = "The link's game couldn't be read."
-const question = "Replace your game in cupboard 7?"
 
 test "a link opens its game as it stood, to play on or to take back" {
   tab = open_tab("/{four_moves}")
@@ -80,7 +70,7 @@ test "a link opens its game as it stood, to play on or to take back" {
   wait(2m)
   if each(true, false) { tab.reload() }
   expect recap(tab).last() == "6. Aunt Marge added Jarvis" and scores(tab) == ["♥35", "♥29"]
-  expect not tab.is_visible(question)
+  expect not tab.is_visible(replace_question)
   for _ in 0..2 { tab.click("Undo") }
   expect heading(tab) == "Episode 3 of 10" and scores(tab) == ["♥19", "♥19"]
 }
@@ -158,73 +148,6 @@ test "a link with good moves can't be read without a cupboard" {
   tab = open_tab("/{four_moves}")
   tab.visit("/?{each("", "deal=0&", "deal=soup&")}with=marge&moves=Clyde")
   expect tab.is_visible(unreadable) and copied_query(tab) == four_moves
-}
-
-test "a link asks before it costs you a move, whether or not your game is over" {
-  set_time_limit(120s)
-  (yours, theirs) = each(
-    (four_moves, "?deal=7&with=marge&moves=Clyde,Fern,Stew,Edna,Lottie,Jarvis"),
-    (four_moves, "?deal=7&with=friend&moves=Clyde,Ingrid,Stew,Edna"),
-    (ten_moves, four_moves),
-  )
-  tab = open_tab("/{yours}")
-  saved = stored_in(tab)
-  tab.visit("/{theirs}")
-  tab.reload()
-  wait(1m)
-  expect tab.is_visible(question) and stored_in(tab) == saved
-  tab.click("Keep my game")
-  expect copied_query(tab) == yours and stored_in(tab) == saved
-  tab.reload()
-  expect not tab.is_visible(question) and copied_query(tab) == yours
-
-  tab.visit("/{theirs}")
-  tab.click("Open the link's game")
-  expect copied_query(tab) == theirs and copied_query(open_tab("/?deal=7")) == theirs
-}
-
-test "a link doesn't ask if it costs you nothing, and leaves other cupboards alone" {
-  set_time_limit(120s)
-  elsewhere = "?deal=12&with=friend&moves=Ada"
-  tab = open_tab("/{elsewhere}")
-  start_game(tab, "Kevin", "7")
-  for link in [four_moves, four_moves, ten_moves] {
-    tab.visit("/{link}")
-    expect not tab.is_visible(question) and copied_query(tab) == link
-  }
-
-  tab.visit("/?deal=12")
-  expect copied_query(tab) == elsewhere
-}
-
-test "a link gives way to a move that another tab makes while it's asking" {
-  playing = open_tab("/?deal=7&with=friend&moves=Fern")
-  asking = open_tab("/{four_moves}")
-  introduce(playing, "Hugo")
-  asking.click("Open the link's game")
-  expect asking.is_visible(catching_up)
-  expect copied_query(asking) == "?deal=7&with=friend&moves=Fern,Hugo"
-}
-
-test "your own rival's move doesn't stop a link that you then agree to" {
-  tab = open_tab("/?deal=7&with=kevin&moves=Fern")
-  tab.visit("/{four_moves}")
-  wait(each(1s, 3s, 2m))
-  tab.click("Open the link's game")
-  wait(2m)
-  expect heading(tab) == "Episode 5 of 10" and copied_query(tab) == four_moves
-}
-
-test "the question is answered, and a link copied, by keys" {
-  tab = open_tab("/?deal=7&with=friend&moves=Fern")
-  tab.visit("/{four_moves}")
-  tab.press("ctrl+z")  // The game's keys do nothing behind the question.
-  expect tab.is_focused("Keep my game") and recap(tab) == ["1. Player 1 added Fern"]
-  (answer, ending) = each(("tab enter", "Stew,Edna,Khalid"), ("escape", "=Fern,Clyde"))
-  for key in "{answer} right i s".split(' ') { tab.press(key) }
-  tab.focus("Sound")
-  for key in ["tab", "enter"] { tab.press(key) }
-  expect tab.is_focused(copy_button) and tab.copied() is some(link) and link.ends_with(ending)
 }
 
 test "a game that's carried over to a phone is the same, to the last word of its recap" {
