@@ -5,6 +5,13 @@ import ./playing {
 
 with test_tabs
 
+fn hold(tab: BrowserTab, keys: Str, repeats: Int) {
+  held = keys.split('+').list()
+  for key in held { tab.key_down(key) }
+  for _ in 0..repeats { tab.key_repeat(held[held.size - 1]) }
+  for key in reverse held { tab.key_up(key) }
+}
+
 test "a turn can be played by keys, but the rival's can't" {
   tab = open_first_cupboard()
   tab.press("left")
@@ -26,11 +33,10 @@ test "the keys do nothing behind a dialog" {
   expect tab.is_visible("Introduce Ada")
 }
 
-fn hold(tab: BrowserTab, keys: Str, repeats: Int) {
-  held = keys.split('+').list()
-  for key in held { tab.key_down(key) }
-  for _ in 0..repeats { tab.key_repeat(held[held.size - 1]) }
-  for key in reverse held { tab.key_up(key) }
+test "the Undo key does nothing before the first move" {
+  tab = open_first_cupboard()
+  tab.press("ctrl+z")
+  expect scores(tab) == ["♥14", "♥14"] and drawer(tab).size == 12
 }
 
 test "holding Ctrl+Z takes back only one choice" {

@@ -1,5 +1,4 @@
 // When a link asks before it replaces your game, and links that race with other tabs.
-import random
 import test_tabs { open_tab, wait }
 import ./lagging { LaggingTabs }
 import ./playing {

@@ -17,6 +17,7 @@ import ./archive { Save, SavedGame }
 import ./samples { game_json, lost_game }
 
 pub const catching_up = "This game went on in another tab. Here's how it stands now."
+pub const damage_notice = "A saved game couldn't be read."
 pub const copy_button = "Copy a link to this game"
 pub const replace_question = "Replace your game in cupboard 7?"
 
@@ -107,3 +108,8 @@ pub fn open_hindsight(tab: BrowserTab) {
 }
 
 pub fn morals(tab: BrowserTab) -> List<Text> { tab.texts(css(".morals p")) }
+
+// Hindsight's rows, each with its episode, the piece played, and the best piece or the praise.
+pub fn rows(tab: BrowserTab) -> List<Text> {
+  tab.texts(css(".choices td :is(.tag, p)")).chunks(3).map(row => row.join(" | "))
+}

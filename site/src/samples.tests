@@ -66,3 +66,9 @@ pub fn game_json(number: Int, rival: Str, moves: Str) -> Text {
   opponent = if rival.is_empty() { "" } else { "\"rival\":\"{rival}\"," }
   "\{\"deal_number\":{number},{opponent}\"moves\":[{ids.join(",")}]}"
 }
+
+// Games as an earlier version kept them, all in one list under the key "games".
+pub fn list_json(games: [Str]) -> Text { `{"games":[` + games.join(",") + "]}" }
+
+pub const lost_json = game_json(7, "marge", lost_game.join(" "))
+pub const friendly_json = `{"deal_number":12,"moves":[0,12,16]}`

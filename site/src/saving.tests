@@ -1,23 +1,14 @@
+// What's kept for each cupboard, and what a reload finds. Tabs that disagree are in
+// conflicts.tests, and there are also damage.tests, full_storage.tests and older_saves.tests.
 import random
 import test_tabs { BrowserTab, css, open_tab, wait }
 import time
-import ./lagging { LaggingTabs }
 import ./playing {
-  catching_up, drawer, game_in, introduce, open_first_cupboard, open_saved, recap, saved_games,
-  scores, standing, start_game, stored_in, with_a_friend,
+  drawer, game_in, introduce, open_first_cupboard, open_saved, recap, scores, start_game, stored_in,
+  with_a_friend,
 }
 
 with test_tabs
-
-test "a move in a friend's cupboard leaves your own game as it was" {
-  tab = open_first_cupboard()
-  introduce(tab, "Khalid")
-  wait(5m)
-  tab.visit("/?deal=9999")
-  introduce(tab, "Ada")
-  tab.back()
-  expect drawer(tab).size == 10 and scores(tab) == ["♥18", "♥11"]
-}
 
 // Takes a turn, takes one back or starts over, and lets the episodes and the rival finish.
 fn change_game(tab: BrowserTab, cupboard: Int, edit rng: random.Rng) {
@@ -32,6 +23,16 @@ fn change_game(tab: BrowserTab, cupboard: Int, edit rng: random.Rng) {
   wait(5m)
 }
 
+test "a move in a friend's cupboard leaves your own game as it was" {
+  tab = open_first_cupboard()
+  introduce(tab, "Khalid")
+  wait(5m)
+  tab.visit("/?deal=9999")
+  introduce(tab, "Ada")
+  tab.back()
+  expect drawer(tab).size == 10 and scores(tab) == ["♥18", "♥11"]
+}
+
 test "each cupboard's game stays as it was left, whatever is played in the others" {
   set_time_limit(120s)
   var rng = random.new(each(0..4)), left = Map<Int, List<Text>>()
@@ -43,26 +44,6 @@ test "each cupboard's game stays as it was left, whatever is played in the other
     change_game(tab, cupboard, edit rng)
     left[cupboard] = game_in(tab)
   }
-}
-
-test "the one game that the first version saved goes on, and joins the others" {
-  tab = open_tab("/")
-  tab.store(:local, "game", `{"deal_number":1,"moves":[10]}`)
-  tab.visit("/?deal=9999")
-  introduce(tab, "Ada")
-  expect saved_games(tab) == [SavedGame { deal_number: 9999, rival: none, moves: [0] }]
-  tab.visit("/?deal=1")
-  expect game_in(tab) == ["Player 1", "Player 2", "1. Player 1 added Khalid"]
-}
-
-test "games that can't be read are put aside, and play goes on" {
-  tab = open_first_cupboard()
-  damaged = `{"games":[{"deal_number":1,"rival":null,"moves":[99]}]}`
-  tab.store(:local, "games", damaged)
-  tab.reload()
-  introduce(tab, "Khalid")
-  tab.reload()
-  expect drawer(tab).size == 11 and tab.stored(:local, "games.unread") == damaged
 }
 
 test "a reload on a first visit doesn't deal another cupboard" {
@@ -96,40 +77,19 @@ test "a reload keeps the cupboard and its moves, however they came and whatever 
   }
 }
 
+test "a reload in the middle of an episode keeps the move, and the rival answers it" {
+  tab = open_first_cupboard()
+  introduce(tab, "Khalid")
+  tab.visit(each("/", "/?deal=1", "/?deal=soup"))
+  expect scores(tab) == ["♥18", "♥14"]
+  wait(5m)
+  expect drawer(tab).size == 10
+}
+
 test "a cupboard takes up one key, however much it's played" {
   tab = open_tab("{with_a_friend}Ada,Midge,Rita")
   for _ in 0..3 { tab.click("Undo") }
   expect tab.stored_keys(:local).size == 1
-}
-
-test "games that there was no room for are stored with the next move that there's room for" {
-  warning = "Your changes couldn't be saved on this device."
-  tab = open_tab("{with_a_friend}Ada")
-  tab.set_storage_full(true)
-  introduce(tab, "Midge")
-  start_game(tab, "A friend", "1")
-  expect tab.count(css(".toast"), showing: warning) == 1
-  tab.set_storage_full(false)
-  introduce(tab, "Khalid")
-  wait(1s)
-  expect not tab.is_visible(warning)
-  tab.visit("/")
-  expect scores(tab) == ["♥18", "♥14"]
-  tab.visit("/?deal=12")
-  expect standing(tab) == "Episode 3 of 10 ♥18 ♥17"
-}
-
-test "a move that there was no room for doesn't erase one that another tab stored later" {
-  var browser = LaggingTabs()
-  (a, b) = (browser.open("{with_a_friend}Ada"), browser.open("/?deal=12"))
-  b.set_storage_full(true)
-  browser.add_pieces(b, "Rita")
-  b.set_storage_full(false)
-  browser.add_pieces(a, "Midge")
-  browser.hear_all()
-  expect b.is_visible(catching_up)
-  start_game(b, "A friend", "1")
-  expect browser.after_reloading([a]) == ["Episode 3 of 10 ♥18 ♥17"]
 }
 
 test "a save has its game, the time of each change, and its order" {

@@ -1,18 +1,12 @@
 import test_tabs { BrowserTab, css, wait }
 import ./playing {
-  browser_with, introduce, morals, open_friends_game, open_hindsight, open_lost_game, open_saved,
+  introduce, morals, open_friends_game, open_hindsight, open_lost_game, open_saved, rows,
   start_game,
 }
-import ./samples { game_json, lost_game }
 
 with test_tabs
 
 const thinking = "Thinking of all that might have been…"
-
-// Each row's episode, the piece played, and the best piece or the praise.
-fn rows(tab: BrowserTab) -> List<Text> {
-  tab.texts(css(".choices td :is(.tag, p)")).chunks(3).map(row => row.join(" | "))
-}
 
 fn last_chances(tab: BrowserTab) -> List<Text> { tab.texts(css("tr:has(.last-chance) .tag")) }
 
@@ -80,13 +74,6 @@ test "friends who drew perfectly never had a chance to win" {
   open_hindsight(tab)
   expect morals(tab)
     == ["Player 1 never had a chance to win.", "Player 2 never had a chance to win."]
-}
-
-test "a game that the first version saved has Hindsight too, whatever follows its tenth move" {
-  tab = browser_with("game", game_json(7, "marge", "{lost_game.join(" ")} Fern"))
-  tab.visit("/?deal=7")
-  open_hindsight(tab)
-  expect morals(tab) == ["Your last chance to win was episode 9."] and rows(tab).size == 5
 }
 
 test "an unfinished game has no Hindsight, and one game's answer is never shown for another" {

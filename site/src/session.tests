@@ -6,6 +6,21 @@ import ./shelves { Shelves }
 
 with test_tabs
 
+// No claim says what a view draws, so these compare the page with the proved rules.
+fn expect_on_stage(tab: BrowserTab, expected: Shelves) {
+  expect scores(tab) == Player.all.map(player => "♥{expected.score(player)}")
+  for player in Player.all {
+    household = everyone.filter(id => expected.owners[id] == player)
+    expect tab.texts(css(".name-tag.{player.name}")).sorted()
+      == household.map(id => "{expected.name(id)} ♥{expected.hearts_of(id)}")
+  }
+}
+
+fn expect_on_page(tab: BrowserTab, model: Game) {
+  expect_on_stage(tab, model.cupboard.shelves)
+  expect tab.texts(css(".recap p")).reversed() == model.turns.map(turn => synopsis(turn).join(" "))
+}
+
 test "Undo goes back to your last choice, whatever it interrupts" {
   tab = open_first_cupboard()
   expect tab.is_disabled("Undo")
@@ -51,60 +66,6 @@ test "a bad cupboard number starts nothing, and Cancel keeps the game" {
   start_game(tab, "The Landlady", each("", "0", "10000", "soup"))
   tab.click("Cancel")
   expect drawer(tab).size == 10 and households(tab) == ["You", "Kevin"]
-}
-
-test "a reload in the middle of an episode keeps the move, and the rival answers it" {
-  tab = open_first_cupboard()
-  introduce(tab, "Khalid")
-  tab.visit(each("/", "/?deal=1", "/?deal=soup"))
-  expect scores(tab) == ["♥18", "♥14"]
-  wait(5m)
-  expect drawer(tab).size == 10
-}
-
-test "a damaged save is played only as far as it's legal" {
-  tab = open_first_cupboard()
-  tab.store(:local, "game", `{"deal_number":1,"rival":null,"moves":[10,10,0]}`)
-  tab.reload()
-  expect scores(tab) == ["♥18", "♥14"] and drawer(tab).size == 11
-  tab.store(:local, "game", `{"deal_number":1,"rival":null,"moves":[99]}`)
-  tab.reload()
-  expect drawer(tab).size == 12
-}
-
-test "a game goes on when the browser has no room to save it" {
-  tab = open_first_cupboard()
-  introduce(tab, "Khalid")
-  tab.set_storage_full(true)
-  wait(2m)
-  introduce(tab, "Jarvis")
-  wait(2m)
-  expect drawer(tab).size == 8 and tab.is_visible("Your changes couldn't be saved on this device.")
-  tab.set_storage_full(false)
-  tab.click("Undo")
-  tab.reload()
-  expect drawer(tab).size == 10
-}
-
-test "the Undo key does nothing before the first move" {
-  tab = open_first_cupboard()
-  tab.press("ctrl+z")
-  expect scores(tab) == ["♥14", "♥14"] and drawer(tab).size == 12
-}
-
-// No claim says what a view draws, so the tests below compare the page with the proved rules.
-fn expect_on_stage(tab: BrowserTab, expected: Shelves) {
-  expect scores(tab) == Player.all.map(player => "♥{expected.score(player)}")
-  for player in Player.all {
-    household = everyone.filter(id => expected.owners[id] == player)
-    expect tab.texts(css(".name-tag.{player.name}")).sorted()
-      == household.map(id => "{expected.name(id)} ♥{expected.hearts_of(id)}")
-  }
-}
-
-fn expect_on_page(tab: BrowserTab, model: Game) {
-  expect_on_stage(tab, model.cupboard.shelves)
-  expect tab.texts(css(".recap p")).reversed() == model.turns.map(turn => synopsis(turn).join(" "))
 }
 
 test "spoilers, the rival's moves, reruns, a reload and Undo all keep to the rules" {

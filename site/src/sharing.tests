@@ -9,6 +9,7 @@ with test_tabs
 
 const four_moves = lost_game_link(4)
 const ten_moves = lost_game_link(10)
+const unreadable = "The link's game couldn't be read."
 
 test "a link is on offer once a piece has been added, and names both households' pieces" {
   tab = open_tab("/")
@@ -52,8 +53,6 @@ test "a link that can't be copied stays in view, even on a phone" with Copier = 
   expect 0.0 <= box.x and box.x + box.width <= 320.0
   expect not tab.overflows_horizontally(css("html, .toast"))
 }
-
-const unreadable = "The link's game couldn't be read."
 
 test "a link opens its game as it stood, to play on or to take back" {
   tab = open_tab("/{four_moves}")
