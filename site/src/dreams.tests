@@ -1,3 +1,4 @@
+// Dream sequences, from What if? to Wake up.
 import test_tabs { BrowserTab, css, open_tab, wait }
 import ./playing {
   heading, morals, open_friends_game, open_hindsight, open_lost_game, open_saved, recap, scores,

@@ -1,3 +1,4 @@
+// Hindsight's Play from here, which takes the real game back to a choice.
 import test_tabs { BrowserTab, open_tab, wait }
 import ./playing {
   catching_up, drawer, heading, introduce, morals, open_friends_game, open_hindsight,
