@@ -9,9 +9,8 @@ from pathlib import Path
 
 sys.dont_write_bytecode = True
 sys.path.insert(0, str(Path(__file__).parent.parent / "test"))
-from chromium import run_cases
+from chromium import FOUR_MOVES, run_cases
 
-WITH_MARGE = "?deal=7&with=marge&moves=Clyde,Ingrid,Stew,Edna"
 WITH_A_FRIEND = "?deal=12&with=friend&moves="
 WITH_THE_LANDLADY = "?deal=2&with=landlady&moves=Boris"
 
@@ -63,14 +62,14 @@ def introduce_midge_as_a_link_loads(playing, loading, link, gap):
 def two_links_at_once(a, b, gap):
     a.start_loading(WITH_A_FRIEND + "Ada,Midge,Rita")
     time.sleep(gap / 1000)
-    b.start_loading(WITH_MARGE)
+    b.start_loading(FOUR_MOVES)
     a.finish_loading()
     b.finish_loading()
     return after_reloading(a, b) == ["Episode 4 of 10 ♥25 ♥14", "Episode 5 of 10 ♥25 ♥25"]
 
 
 def a_move_as_another_cupboards_link_loads(a, b, gap):
-    introduce_midge_as_a_link_loads(a, b, WITH_MARGE, gap)
+    introduce_midge_as_a_link_loads(a, b, FOUR_MOVES, gap)
     return after_reloading(a, b) == ["Episode 3 of 10 ♥18 ♥17", "Episode 5 of 10 ♥25 ♥25"]
 
 

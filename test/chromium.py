@@ -14,6 +14,10 @@ import time
 
 PATIENCE = 60  # In seconds.
 
+# The game that you lose to Aunt Marge by 41 hearts to 44, partway through and at its end.
+FOUR_MOVES = "?deal=7&with=marge&moves=Clyde,Ingrid,Stew,Edna"
+ENDING = FOUR_MOVES + ",Lottie,Jarvis,Norma,Rita,Hugo,Midge"
+
 
 class QuietHandler(http.server.SimpleHTTPRequestHandler):
     def log_message(self, *_):

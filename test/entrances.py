@@ -5,10 +5,7 @@ import json
 import sys
 
 sys.dont_write_bytecode = True
-from chromium import run_cases
-
-FOUR_MOVES = "?deal=7&with=marge&moves=Clyde,Ingrid,Stew,Edna"
-ENDING = FOUR_MOVES + ",Lottie,Jarvis,Norma,Rita,Hugo,Midge"
+from chromium import ENDING, FOUR_MOVES, run_cases
 
 # A paused animation may be drawn in another way, so each goes on running, but far too slowly to see.
 SLOW_MOTION = """

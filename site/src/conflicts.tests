@@ -1,10 +1,10 @@
 // Several tabs at once, and when one catches up with another.
 import random
-import test_tabs { BrowserTab, becomes_true, css, open_tab, wait }
+import test_tabs { BrowserTab, becomes_true, css, open_blank_tab, open_tab, wait }
 import ./lagging { LaggingTabs }
 import ./playing {
-  catching_up, drawer, game_in, heading, introduce, open_first_cupboard, scores, standing,
-  start_game, status, stored_in, with_a_friend,
+  catching_up, drawer, game_in, heading, introduce, notices, open_first_cupboard, scores, standing,
+  standing_at, start_game, status, stored_in, with_a_friend,
 }
 
 with test_tabs
@@ -149,6 +149,18 @@ test "if two moves cross, even in one millisecond, both tabs end up with the sam
   wait(1m)
   game = game_in(a)
   expect game.size == 4 and game_in(b) == game and game_in(browser.open("/")) == game
+}
+
+test "of two saves that went different ways, the earlier opens, and the next move leaves one key" {
+  tab = open_blank_tab()
+  earlier = `{"game":{"deal_number":12,"moves":[0,12]},"history":[1000,2000],"order":2000}`
+  later = `{"game":{"deal_number":12,"moves":[0,16,12]},"history":[1000,3000,4000],"order":4000}`
+  tab.store(:local, "saves/12/a", earlier)
+  tab.store(:local, "saves/12/b", later)
+  expect standing_at(tab, "/?deal=12") == "Episode 3 of 10 ♥18 ♥17" and notices(tab) == []
+  introduce(tab, "Rita")
+  tab.reload()
+  expect standing(tab) == "Episode 4 of 10 ♥25 ♥14" and tab.stored_keys(:local).size == 1
 }
 
 test "however far tabs lag, a game is changed only by one that has heard of all its changes" {

@@ -2,7 +2,8 @@
 import random
 import test_tabs
 import ./playing {
-  browser_with, damage_notice, drawer, introduce, replace_question, scores, standing_at,
+  browser_with, damage_notice, drawer, introduce, notices, replace_question, scores, standing,
+  standing_at,
 }
 import ./samples { friendly_json, list_json, lost_json }
 
@@ -48,6 +49,26 @@ test "the first version's game is played only as far as it's legal" {
   tab = browser_with("game", `{"deal_number":1,"rival":null,"moves":[10,10,0]}`)
   tab.visit("/?deal=1")
   expect scores(tab) == ["♥18", "♥14"] and drawer(tab).size == 11
+}
+
+test "a save in which a piece comes twice is played up to there, and goes on with no notice" {
+  save = `{"game":{"deal_number":12,"moves":[0,12,0,16]},"history":[1000],"order":1000}`
+  tab = browser_with("saves/12/a", save)
+  expect standing_at(tab, "/?deal=12") == "Episode 3 of 10 ♥18 ♥17" and notices(tab) == []
+  introduce(tab, "Rita")
+  tab.reload()
+  expect standing(tab) == "Episode 4 of 10 ♥25 ♥14"
+}
+
+test "damage is reported at each visit, until there's room to put it aside" {
+  tab = browser_with("saves/12/a", "soup")
+  for (is_full, is_reported) in [(true, true), (true, true), (false, true), (false, false)] {
+    tab.set_storage_full(is_full)
+    tab.visit("/?deal=7")
+    expect tab.is_visible(damage_notice) == is_reported
+  }
+
+  for key in ["saves/12/a", "saves/12/a.unread"] { expect tab.stored(:local, key) == "soup" }
 }
 
 test "a damaged save is put aside, and its cupboard starts afresh" {

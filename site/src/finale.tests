@@ -1,5 +1,6 @@
-import test_tabs { BrowserTab, css, wait }
+import test_tabs { BrowserTab, css, open_tab, wait }
 import ./playing { drawer, introduce, open_first_cupboard, open_saved, scores, start_game, status }
+import ./samples { lost_game_link }
 
 with test_tabs
 
@@ -50,4 +51,14 @@ test "level scores are a draw" {
   tab = open_saved(7, "", "Clyde Ingrid Lottie Stew Edna Jarvis Khalid Hugo Fern Midge")
   expect hearts_on(tab, ".name-tag.first") == 42 and hearts_on(tab, ".name-tag.second") == 42
   expect status(tab) == "It's a draw, at 42 hearts each." and tab.is_visible("Joint custody!")
+}
+
+test "the credits give out three awards" {
+  tab = open_tab("/{lost_game_link(10)}")
+  expect tab.texts(css(".finale li b")) == ["Tightest seal", "Homewrecker", "Most left over"]
+  expect tab.texts(css(".finale li p")) == [
+    "Ada and Tubitha, with 12 hearts",
+    "Hugo, who set off 3 breakups",
+    "Dot, who was dumped 3 times",
+  ]
 }

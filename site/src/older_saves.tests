@@ -1,10 +1,10 @@
 // Saves that earlier versions wrote. What the page does with damaged ones is in damage.tests.
-import test_tabs { open_tab }
+import test_tabs { css, open_tab }
 import ./playing {
-  browser_with, catching_up, damage_notice, game_in, heading, introduce, morals, open_hindsight,
-  rows, saved_games, standing_at,
+  browser_with, catching_up, copied_query, damage_notice, game_in, heading, introduce, morals,
+  open_hindsight, rows, saved_games, scores, standing_at,
 }
-import ./samples { friendly_json, game_json, list_json, lost_game, lost_json }
+import ./samples { friendly_json, game_json, list_json, lost_game, lost_game_link, lost_json }
 
 const before = `{"deal_number":7,"rival":"marge","moves":[2,8,17,4]}`
 const middle = `{"deal_number":12,"rival":"kevin","moves":[0,12,16]}`
@@ -33,6 +33,35 @@ test "the games in an older list open as they stood, and a new tab opens the lat
   tab = browser_with("games", list_json([friendly_json, lost_json]))
   expect standing_at(tab, "/") == "Episode 4 of 10 ♥25 ♥14" and not tab.is_visible(damage_notice)
   expect standing_at(tab, "/?deal=7") == "The end ♥41 ♥44" and not tab.is_visible(damage_notice)
+}
+
+test "all three versions' saves can be in one browser" with test_tabs {
+  set_time_limit(120s)
+  tab = browser_with("game", `{"deal_number":1,"moves":[10]}`)
+  tab.store(:local, "games", list_json([
+    friendly_json,
+    `{"deal_number":2,"rival":"landlady","moves":[1,3]}`,
+  ]))
+  tab.store(
+    :local,
+    "saves/7/a",
+    `{"game":{"deal_number":7,"rival":"marge","moves":[2,8,17,4]},"history":[1000],"order":1000}`,
+  )
+  expect standing_at(tab, "/") == "Episode 5 of 10 ♥25 ♥25"
+    and copied_query(tab) == lost_game_link(4)
+
+  // The list took the place of the first version's game.
+  expect standing_at(tab, "/?deal=1") == "Episode 1 of 10 ♥14 ♥14"
+  tab.click("New game")
+  tab.click("Or go back to an unfinished game")
+  expect tab.texts(css("details button")) == [
+    "Cupboard 7 with Aunt Marge, episode 5",
+    "Cupboard 12 with a friend, episode 4",
+    "Cupboard 2 with The Landlady, episode 3",
+  ]
+  tab.click("Cupboard 2 with The Landlady, episode 3")
+  expect scores(tab) == ["♥15", "♥17"] and tab.address() == "/?deal=2"
+  expect copied_query(open_tab("/")) == "?deal=2&with=landlady&moves=Boris,Dot"
 }
 
 test "a game in an older list has its Hindsight and its warning, and goes on in any tab"

@@ -39,6 +39,8 @@ pub fn status(tab: BrowserTab) -> Text { tab.texts(css(".prompt p")).join("") }
 
 pub fn drawer(tab: BrowserTab) -> List<Text> { tab.texts(css(".spare")) }
 
+pub fn notices(tab: BrowserTab) -> List<Text> { tab.texts(css(".toast")) }
+
 // Such as "Episode 3 of 10 ♥18 ♥17".
 pub fn standing(tab: BrowserTab) -> Text { "{heading(tab)} {scores(tab).join(" ")}" }
 

@@ -4,9 +4,10 @@ import random
 import test_tabs { BrowserTab, css, open_tab, wait }
 import time
 import ./playing {
-  drawer, game_in, introduce, open_first_cupboard, open_saved, recap, scores, start_game, stored_in,
-  with_a_friend,
+  copied_query, drawer, game_in, heading, households, introduce, open_first_cupboard, open_saved,
+  recap, scores, start_game, stored_in, with_a_friend,
 }
+import ./samples { lost_game_link }
 
 with test_tabs
 
@@ -44,6 +45,16 @@ test "each cupboard's game stays as it was left, whatever is played in the other
     change_game(tab, cupboard, edit rng)
     left[cupboard] = game_in(tab)
   }
+}
+
+test "a cupboard with no game takes the latest game's opponent, and a visit saves nothing" {
+  tab = open_tab("/{lost_game_link(4)}")
+  saved = stored_in(tab)
+  tab.visit("/?deal=12")
+  expect heading(tab) == "Episode 1 of 10" and households(tab) == ["You", "Aunt Marge"]
+  expect stored_in(tab) == saved
+  other = open_tab("/")
+  expect heading(other) == "Episode 5 of 10" and copied_query(other) == lost_game_link(4)
 }
 
 test "a reload on a first visit doesn't deal another cupboard" {
