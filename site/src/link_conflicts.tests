@@ -2,8 +2,8 @@
 import test_tabs { open_tab, wait }
 import ./lagging { LaggingTabs }
 import ./playing {
-  catching_up, copied_query, copy_button, game_in, heading, introduce, recap, replace_question,
-  start_game, stored_in, with_a_friend,
+  catching_up, copied_query, copy_button, game_in, heading, introduce, morals, open_hindsight,
+  recap, replace_question, start_game, stored_in, with_a_friend,
 }
 import ./samples { lost_game_link }
 
@@ -130,4 +130,45 @@ test "a link that two tabs opened at once isn't opened again after an Undo" {
   b.click("Undo")
   expect not b.is_visible(catching_up)
   expect browser.after_reloading([a, b]) == List.filled(2, "Episode 3 of 10 ♥18 ♥17")
+}
+
+test "a link that was overruled asks only if you haven't played on from it" {
+  var browser = LaggingTabs()
+  (a, b) = (browser.open("{with_a_friend}Ada"), browser.add())
+  browser.add_pieces(a, "Midge")
+  b.visit("{with_a_friend}Ada,Rita")
+  expect b.address() == "/?deal=12"
+  has_played_on = each(true, false)
+  if has_played_on {
+    browser.add_pieces(b, "Edna")
+    b.click("Undo")
+  }
+
+  browser.hear_all()
+  expect b.is_visible(catching_up) and b.address() == "/?deal=12"
+  expect b.is_visible("Replace your game in cupboard 12?") == not has_played_on
+  expect recap(b) == ["1. Player 1 added Ada", "2. Player 2 added Midge"]
+}
+
+test "a link isn't opened again when its tab catches up with an Undo that came after it" {
+  var browser = LaggingTabs()
+  b = browser.open("{with_a_friend}Ada,Midge")
+  a = browser.open("/?deal=12")
+  a.click("Undo")
+  wait(4s)
+  browser.hear_all()
+  expect b.is_visible(catching_up) and not b.is_visible("Replace your game in cupboard 12?")
+  expect recap(b) == ["1. Player 1 added Ada"]
+}
+
+test "a link that's opened again, after its tab has caught up, has Hindsight closed" {
+  var browser = LaggingTabs()
+  (a, b) = (browser.add(), browser.add())
+  a.visit("/{four_moves}")
+  browser.send()
+  b.visit("/{ten_moves}")
+  open_hindsight(b)
+  expect morals(b).size == 1
+  browser.hear(b)
+  expect b.is_visible(catching_up) and copied_query(b) == ten_moves and morals(b) == []
 }
