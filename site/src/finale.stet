@@ -1,4 +1,5 @@
 // The closing credits.
+import ./address
 import ./awards { awards }
 import ./faces { heart_path }
 import ./figures { Portrait }
@@ -24,7 +25,7 @@ pub view Finale() {
       }
     </ul>
     <HindsightButton/>
-    <button on.click={await copy_link("?deal={session.deal_number}", "the same pieces")}>
+    <button on.click={await copy_link(address.of_cupboard(session.deal_number), "the same pieces")}>
       "Copy a link to this cupboard"
     </button>
   </section>

@@ -1,4 +1,4 @@
-// A game as a link has it, such as "?deal=7&with=marge&moves=Clyde,Ingrid".
+// A game as a link has it, such as "7", "marge" and "Clyde,Ingrid". address.stet joins those up.
 import ./archive { SavedGame }
 import ./deal { DealNumber, deal, names }
 import ./game { Game, replay, the_moves_decide_the_game }
@@ -17,8 +17,6 @@ pub fn link_to(game: SavedGame) -> GameLink {
     moves: game.moves.map(id => names[id]).join(","),
   }
 }
-
-pub fn GameLink.query(self) -> Text { "?deal={@cupboard}&with={@opponent}&moves={@moves}" }
 
 // This is none unless every move can be made.
 pub fn GameLink.game(self) -> SavedGame? {

@@ -7,12 +7,6 @@ fn read_link(cupboard: Str, opponent: Str, moves: Str) -> SavedGame? {
   GameLink { cupboard, opponent, moves }.game()
 }
 
-expect link_to(SavedGame { deal_number: 7, rival: :marge, moves: [2, 8, 17, 4] }).query()
-  == "?deal=7&with=marge&moves=Clyde,Ingrid,Stew,Edna"
-
-expect link_to(SavedGame { deal_number: 12, rival: none, moves: [0] }).query()
-  == "?deal=12&with=friend&moves=Ada"
-
 test "capitals don't matter" {
   expect read_link("12", "Friend", "ada,MIDGE,Rita")
     == SavedGame { deal_number: 12, rival: none, moves: [0, 12, 16] }

@@ -6,18 +6,13 @@
 // outranks. If that leaves a cupboard with several, every tab picks the same one.
 import json
 import page
-import router
-import storage
 import widgets/toasts
 import ./archive { Archive, Save, SavedGame }
 import ./deal { DealNumber, deal_count }
-import ./link { GameLink }
 import ./older_saves
 
 pub const key_prefix = "saves/"
 const aside_suffix = ".unread"
-
-live tabs_deal = storage.slot<DealNumber?>("cupboard", none, area: :session)
 
 // The games that the browser wouldn't store, which last as long as the page.
 var unstored = Map<DealNumber, Save>()
@@ -118,38 +113,12 @@ task put_damage_aside {
   }
 }
 
-// An address such as "?deal=7" names the cupboard. Otherwise a tab stays in the one that it had,
-// and a new tab goes on with the latest game.
-pub fn load() -> SavedGame {
+// The game that a tab opens with. Unless it wants a certain cupboard, that's the latest game.
+pub fn load(wanted: DealNumber?) -> SavedGame {
   latest = @archive.latest()
-  number = linked_deal() else @tabs_deal.value else latest?.deal_number else random_deal()
+  number = wanted else latest?.deal_number else random_deal()
   rival = if latest is some(game) { game.rival } else { :kevin }
   @archive.find(number) else SavedGame { deal_number: number, rival, moves: [] }
 }
-
-// Makes this the cupboard that a reload opens.
-pub fn stay_in(number: DealNumber) {
-  if has_game_link() { return }  // That stays in the address until it's been dealt with.
-  if linked_deal() is none { @tabs_deal.set(number) } else { set_address(number) }
-}
-
-pub fn set_address(number: DealNumber) { router.replace("?deal={number}") }
-
-// Whether the address tries to give a game, even if that can't be read.
-pub fn has_game_link() -> Bool {
-  router.query("with") is not none or router.query("moves") is not none
-}
-
-pub fn linked_game() -> SavedGame? {
-  link = GameLink {
-    cupboard: try router.query("deal"),
-    opponent: try router.query("with"),
-    moves: try router.query("moves"),
-  }
-
-  link.game()
-}
-
-fn linked_deal() -> DealNumber? { DealNumber.of(try router.query("deal")?.to_int()) }
 
 pub fn random_deal() -> DealNumber { 1 + Random.below(deal_count) }

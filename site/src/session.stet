@@ -1,6 +1,7 @@
 // The game that's being played, and everything that changes it.
 import storage
 import widgets/toasts
+import ./address
 import ./archive { SavedGame }
 import ./deal { DealNumber, deal }
 import ./game { Game, Turn, replay }
@@ -17,7 +18,7 @@ const rummage_time = 110ms
 const longest_delay = 1s
 
 // The saved game, as this tab last read or wrote it.
-var last_seen = saving.load()
+var last_seen = saving.load(address.cupboard())
 var loaded_at: Moment? = none
 
 // The game that this tab last saved, if it has turned out that another tab had got in first.
@@ -197,7 +198,7 @@ pub fn rewatch(episode: Int) {
 task remember_cupboard {
   restart on @deal_number
 
-  saving.stay_in(@deal_number)
+  address.stay_in(@deal_number)
 }
 
 task take_rivals_turn {

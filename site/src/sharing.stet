@@ -3,9 +3,8 @@ import browser
 import icons { Icon }
 import widgets/dialog
 import widgets/toasts
+import ./address
 import ./archive { SavedGame }
-import ./link { link_to }
-import ./saving
 import ./session
 
 // A test's browser always copies, so this lets a test stand in for one that won't.
@@ -22,12 +21,12 @@ pub BrowserCopier is Copier {
 }
 
 pub view GameLinkButton() {
-  <button on.click={await copy_link(link_to(session.as_saved).query(), "this very game")}>
+  <button on.click={await copy_link(address.of_game(session.as_saved), "this very game")}>
     <Icon name={icons.link}/>"Copy a link to this game"
   </button>
 }
 
-pub fn copy_link(query: Text, what_it_gives: Text) {
+pub fn copy_link(query: Str, what_it_gives: Text) {
   link = "{window.location.origin}{window.location.pathname}{query}"
   if await Copier.write(link) is :copied {
     toasts.show("Copied. Whoever opens it gets {what_it_gives}.")
@@ -38,15 +37,15 @@ pub fn copy_link(query: Text, what_it_gives: Text) {
 
 // By now the page has opened the link's cupboard, with whatever game the browser has there.
 task open_game_link {
-  if not saving.has_game_link() { return }
-  if saving.linked_game() is some(linked) {
+  if not address.has_game_link() { return }
+  if address.linked_game() is some(linked) {
     await offer(linked)
   } else {
     toasts.show("The link's game couldn't be read.", kind: :warning, duration: 0s)
   }
 
   // A reload has to find the game as it is by then, and not as the link had it.
-  saving.set_address(session.deal_number)
+  address.set_to(session.deal_number)
 }
 
 fn offer(linked: SavedGame) {
@@ -55,7 +54,7 @@ fn offer(linked: SavedGame) {
   while linked.goes_on_from(session.as_saved) {
     session.take_up(linked)
     if session.as_saved != linked { continue }
-    saving.set_address(linked.deal_number)
+    address.set_to(linked.deal_number)
     await until session.as_saved != linked
     if session.overruled != linked { return }
   }
