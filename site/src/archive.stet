@@ -33,6 +33,12 @@ pub fn Save.follows(self, other: Save) -> Bool {
   other.history.size < @history.size and @history[..other.history.size] == other.history
 }
 
+// Without the time of its own change, a save ties with the one that it came from, and so any other
+// change to that one outranks it.
+pub fn Save.undated(self) -> Save { Save { ..self, history: @history[..@history.size - 1] } }
+
+pub fn Save.dated(self, now: Int) -> Save { Save { ..self, history: @history + [now] } }
+
 // A save outranks those that it follows. Where two went different ways, the one that did so first
 // outranks the other, whose tab can't have heard of it.
 pub fn Save.outranks(self, other: Save) -> Bool {

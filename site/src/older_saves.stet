@@ -23,6 +23,9 @@ pub fn read() -> List<Save> {
       @listed.value.games
     }
   )
+
+  // These have no times, so every newer save follows an empty history, and outranks them. Their
+  // orders count down from 0, which keeps the list's order, and puts them behind every newer save.
   List.filled_by(games.size, at => Save { game: games[at], history: [], order: -at })
 }
 
@@ -50,7 +53,11 @@ fn one_for_each_cupboard(games: [SavedGame]) -> List<SavedGame> {
   kept.values()
 }
 
-fn fit(game: SavedGame) -> (Bool, Int) {
-  turns = replay(deal(game.deal_number), game.moves).turns.size
-  (turns == game.moves.size, turns)
+// A game whose moves can all be made fits better than one whose can't, and then a longer one does.
+type Fit { is_all_legal: Bool, legal_moves: Int }
+Fit is Ordered
+
+fn fit(game: SavedGame) -> Fit {
+  legal_moves = replay(deal(game.deal_number), game.moves).turns.size
+  Fit { is_all_legal: legal_moves == game.moves.size, legal_moves }
 }

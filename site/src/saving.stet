@@ -14,21 +14,64 @@ import ./older_saves
 pub const key_prefix = "saves/"
 const aside_suffix = ".unread"
 
-// The games that the browser wouldn't store, which last as long as the page.
+// What one of the keys holds.
+type Entry = readable(Save) | damaged
+
+// Each key, as this tab last read it.
+var entries = read_entries(Map())
+
+// The saves that the browser wouldn't store, which are undated, and last as long as the page.
 var unstored = Map<DealNumber, Save>()
 
-// A key has none if its text is damaged.
-var stored = stored_saves(Map())
-pub var archive = gather()
+pub var archive = pick_standing_saves()
 
-pub fn read_again() {
-  @stored.clear()
+// This is for when someone else has written, who may have changed any key's text.
+pub fn reread_every_key() {
+  @entries.clear()
   read_new_keys()
 }
 
+// The page writes each key only once, so before a save it's enough to see which have come and gone.
 fn read_new_keys() {
-  @stored = stored_saves(replace(edit @stored, Map()))
-  @archive = gather()
+  @entries = read_entries(replace(edit @entries, Map()))
+  @archive = pick_standing_saves()
+}
+
+// An entry for each key that's in storage now. Those that are `known` aren't read again.
+fn read_entries(take known: Map<Text, Entry>) -> Map<Text, Entry> {
+  var found = Map<Text, Entry>()
+  for key in Storage.keys(:local) {
+    if key.starts_with(key_prefix) and not key.ends_with(aside_suffix) {
+      found[key] = known.swap_remove(key) else read_entry(key)
+    }
+  }
+
+  found
+}
+
+fn read_entry(key: Str) -> Entry {
+  text = Storage.get(:local, key) else return :damaged
+  save = json.try_decode<Save>(text) else return :damaged
+  if is_key_for(key, save) { :readable(save) } else { :damaged }
+}
+
+fn is_key_for(key: Str, save: Save) -> Bool {
+  key.starts_with("{key_prefix}{save.game.deal_number}/")
+}
+
+fn damaged_keys() -> List<Text> { @entries.keys().filter(key => @entries.get(key) == :damaged) }
+
+fn pick_standing_saves() -> Archive {
+  // The unstored ones go first, since each may tie with the save that it came from, and has to win.
+  var saves = @unstored.values()
+  for _, entry in @entries {
+    if entry is :readable(save) { saves.push(save) }
+  }
+
+  // If a cupboard's save is damaged, the older game that it replaced mustn't come back.
+  damaged = damaged_keys()
+  saves.append(older_saves.read().filter(save => not damaged.any(key => is_key_for(key, save))))
+  Archive(saves)
 }
 
 // If another tab has changed the game since it was `seen`, this returns that tab's game instead.
@@ -36,12 +79,7 @@ pub fn save(game: SavedGame, seen: SavedGame?) -> SavedGame {
   read_new_keys()
   now = Clock.now().ms()
   if @archive.keep(game, seen, now) is some(new) {
-    for cupboard, waiting in replace(edit @unstored, Map()) {
-      if @archive.save_in(cupboard) == waiting {
-        store(Save { ..waiting, history: waiting.history + [now] })
-      }
-    }
-
+    retry_unstored(now)
     store(new)
   }
 
@@ -51,12 +89,23 @@ pub fn save(game: SavedGame, seen: SavedGame?) -> SavedGame {
 fn store(new: Save) {
   cupboard = new.game.deal_number
   if Storage.set(:local, "{key_prefix}{cupboard}/{page.uuid()}", json.encode(new)) {
-    for key, outranked in @stored {
-      if outranked?.game.deal_number == cupboard { _ = Storage.set(:local, key, none) }
+    for key, entry in @entries {
+      if entry is :readable(outranked) and outranked.game.deal_number == cupboard {
+        _ = Storage.set(:local, key, none)
+      }
     }
   } else {
-    // Without a time of its own, it gives way to any change that another tab manages to store.
-    @unstored[cupboard] = Save { ..new, history: new.history[..new.history.size - 1] }
+    // No other tab can hear of this change. If it kept its time, it would outrank the changes that
+    // they go on to store, and erase them once there was room.
+    @unstored[cupboard] = new.undated()
+  }
+}
+
+// Each that still stands gets a time again, so that it outranks the stored save that it came from.
+// That time is now, when other tabs can first hear of it.
+fn retry_unstored(now: Int) {
+  for cupboard, waiting in replace(edit @unstored, Map()) {
+    if @archive.save_in(cupboard) == waiting { store(waiting.dated(now)) }
   }
 }
 
@@ -67,36 +116,6 @@ task warn_while_unstored {
   warning = "Your changes couldn't be saved on this device."
   _ = await toasts.show_with_button(warning, "OK", kind: :error, duration: 0s)
 }
-
-fn gather() -> Archive {
-  // If a cupboard's save is damaged, the older game that it replaced mustn't come back.
-  damaged = damaged_keys()
-  older = older_saves.read().filter(save => not damaged.any(key => is_key_for(key, save)))
-  Archive(@unstored.values() + @stored.values().filter_map(save => save) + older)
-}
-
-// The page writes each key only once, so it's quicker to reuse those that are `known`.
-fn stored_saves(take known: Map<Text, Save?>) -> Map<Text, Save?> {
-  var saves = Map<Text, Save?>()
-  for key in Storage.keys(:local) {
-    if key.starts_with(key_prefix) and not key.ends_with(aside_suffix) {
-      saves[key] = known.swap_remove(key) else read(key)
-    }
-  }
-
-  saves
-}
-
-fn read(key: Str) -> Save? {
-  save = try json.try_decode<Save>(try Storage.get(:local, key))
-  if is_key_for(key, save) { save } else { none }
-}
-
-fn is_key_for(key: Str, save: Save) -> Bool {
-  key.starts_with("{key_prefix}{save.game.deal_number}/")
-}
-
-fn damaged_keys() -> List<Text> { @stored.keys().filter(key => @stored.get(key) is some(none)) }
 
 // Damaged text stays where it is. Its copy shows that the page has already reported it.
 task put_damage_aside {

@@ -163,7 +163,7 @@ live other_tabs = storage.watch(saving.key_prefix, on.outside_change: hear_other
 // waits for its next change, so that its rival doesn't take the turns in another tab's game.
 fn hear_other_tabs() {
   known = saving.archive.save_in(@deal_number)
-  saving.read_again()
+  saving.reread_every_key()
   standing = saving.archive.save_in(@deal_number) else return
   if standing == known { return }
   if known is some(lost) and not standing.follows(lost) {
