@@ -33,6 +33,12 @@ pub fn Save.follows(self, other: Save) -> Bool {
   other.history.size < @history.size and @history[..other.history.size] == other.history
 }
 
+// The time of the first change that `earlier` doesn't have, if this follows it. With none, that's
+// the first of all.
+pub fn Save.first_change_since(self, earlier: Save?) -> Int? {
+  @history.get(earlier?.history.size else 0)
+}
+
 // Without the time of its own change, a save ties with the one that it came from, and so any other
 // change to that one outranks it.
 pub fn Save.undated(self) -> Save { Save { ..self, history: @history[..@history.size - 1] } }

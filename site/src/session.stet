@@ -1,8 +1,7 @@
 // The game that's being played, and everything that changes it.
-import storage
-import widgets/toasts
 import ./address
 import ./archive { SavedGame }
+import ./conflicts { save_or_catch_up }
 import ./deal { DealNumber, deal }
 import ./game { Game, Turn, replay }
 import ./pieces { Id }
@@ -14,19 +13,9 @@ import ./theater
 
 const rummage_time = 110ms
 
-// A tab that takes longer than this to hear of another's change has stalled.
-const longest_delay = 1s
-
-// The saved game, as this tab last read or wrote it.
-var last_seen = saving.load(address.cupboard())
-var loaded_at: Moment? = none
-
-// The game that this tab last saved, if it has turned out that another tab had got in first.
-pub var overruled: SavedGame? = none
-
-pub var deal_number = @last_seen.deal_number
-pub var rival = @last_seen.rival
-pub var game = replay(deal(@deal_number), @last_seen.moves)
+pub var deal_number = conflicts.last_seen.deal_number
+pub var rival = conflicts.last_seen.rival
+pub var game = replay(deal(@deal_number), conflicts.last_seen.moves)
 pub var selected: Id? = none
 var touched: Id? = none
 
@@ -98,24 +87,24 @@ fn play(newcomer: Id) {
   if not @game.play(newcomer) { return }
   @selected = none
   theater.show(@game.turns[@game.turns.size - 1], @game.turns.size)
-  save(@last_seen)
+  save_or_catch_up(conflicts.last_seen)
 }
 
 pub fn start(number: DealNumber, opponent: Rival?) {
   open(SavedGame { deal_number: number, rival: opponent, moves: [] })
-  save(saving.archive.find(number))
+  save_or_catch_up(saving.archive.find(number))
 }
 
 pub fn resume(take saved: SavedGame) {
   open(saved)
-  save(saved)
+  save_or_catch_up(saved)
 }
 
 // Puts a link's game in the place of this one, which is in the same cupboard.
 pub fn take_up(linked: SavedGame) {
   @links_taken_up += 1
   open(linked)
-  save(@last_seen)
+  save_or_catch_up(conflicts.last_seen)
 }
 
 // Goes back to the last choice that a person made.
@@ -131,63 +120,16 @@ pub fn go_back_to(episode: Int) { rewind(episode - 1) }
 // Takes back all but the first so many turns.
 fn rewind(turns: Int) {
   open(SavedGame { ..@as_saved, moves: @game.moves()[..turns] })
-  save(@last_seen)
+  save_or_catch_up(conflicts.last_seen)
 }
 
-fn open(saved: SavedGame) {
+// Shows this game, and doesn't save it.
+pub fn open(saved: SavedGame) {
   @deal_number = saved.deal_number
   @rival = saved.rival
   @game = replay(deal(saved.deal_number), saved.moves)
   @selected = none
   theater.stop()
-}
-
-// If another tab has changed the game since it was `seen`, this one gives way and catches up.
-fn save(seen: SavedGame?) {
-  @overruled = none
-  catch_up_with(saving.save(@as_saved, seen))
-}
-
-fn catch_up_with(standing: SavedGame) {
-  if standing != @as_saved {
-    open(standing)
-    toasts.show("This game went on in another tab. Here's how it stands now.")
-  }
-
-  @last_seen = standing
-}
-
-live other_tabs = storage.watch(saving.key_prefix, on.outside_change: hear_other_tabs())
-
-// A tab catches up unasked if its game was overruled, or if it was loading or stalled. Otherwise it
-// waits for its next change, so that its rival doesn't take the turns in another tab's game.
-fn hear_other_tabs() {
-  known = saving.archive.save_in(@deal_number)
-  saving.reread_every_key()
-  standing = saving.archive.save_in(@deal_number) else return
-  if standing == known { return }
-  if known is some(lost) and not standing.follows(lost) {
-    if standing.game != lost.game { @overruled = lost.game }
-    catch_up_soon()
-  } else if standing.history.get(known?.history.size else 0) is some(changed_at) {
-    listening_since = max(@loaded_at else Clock.now(), Clock.now() - longest_delay)
-    if changed_at < listening_since.ms() { catch_up_soon() }
-  }
-}
-
-// A tab that wakes hears of the changes that it missed one by one, so this waits for the last.
-action catch_up_soon() {
-  restart if running
-
-  await sleep(100ms)
-  if saving.archive.find(@deal_number) is some(standing) and standing != @last_seen {
-    catch_up_with(standing)
-  }
-}
-
-task note_when_loaded {
-  await next_draw()
-  @loaded_at = Clock.now()
 }
 
 // Episodes are numbered from 1.

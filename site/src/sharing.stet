@@ -1,10 +1,9 @@
 // Copying a link to a cupboard or a game, and opening a link's game.
 import browser
 import icons { Icon }
-import widgets/dialog
 import widgets/toasts
 import ./address
-import ./archive { SavedGame }
+import ./conflicts
 import ./session
 
 // A test's browser always copies, so this lets a test stand in for one that won't.
@@ -39,35 +38,11 @@ pub fn copy_link(query: Str, what_it_gives: Text) {
 task open_game_link {
   if not address.has_game_link() { return }
   if address.linked_game() is some(linked) {
-    await offer(linked)
+    await conflicts.offer(linked)
   } else {
     toasts.show("The link's game couldn't be read.", kind: :warning, duration: 0s)
   }
 
   // A reload has to find the game as it is by then, and not as the link had it.
   address.set_to(session.deal_number)
-}
-
-fn offer(linked: SavedGame) {
-  // A tab that's loading may not have heard of your latest move. It then catches up, and tries
-  // again.
-  while linked.goes_on_from(session.as_saved) {
-    session.take_up(linked)
-    if session.as_saved != linked { continue }
-    address.set_to(linked.deal_number)
-    await until session.as_saved != linked
-    if session.overruled != linked { return }
-  }
-
-  if await agrees_to_replace(session.as_saved) { session.take_up(linked) }
-}
-
-fn agrees_to_replace(yours: SavedGame) -> Bool {
-  await dialog.confirm(
-    "Replace your game in cupboard {yours.deal_number}?",
-    detail: "You have a game here with {yours.rival?.title else "a friend"}, and the link's isn't the same. This browser keeps one game for each cupboard.",
-    accept: "Open the link's game",
-    decline: "Keep my game",
-    is_destructive: true,
-  )
 }
