@@ -122,9 +122,9 @@ It's all in site/src, with each file's tests and styles beside it.
 | The rules, which have no vars or views | pieces, shelves, **cupboard** (the chain and its proof), game, deal, rival, archive, link |
 | Hindsight's rules | **margins** (what one means), atlas, understudy, solver, hindsight |
 | The script | story, dialogue, narration, gossip, awards |
-| The state | session, theater, looking_back, saving, older_saves, sharing, settings, keys |
+| The state | session, theater, hindsight_state, saving, older_saves, sharing, settings, keys |
 | The cupboard's drawing and sound | stage, staging, directing, resident, figures, faces, scenery, effects, spoilers, sound |
-| The rest of the page | app, toolbar, scoreboard, prompt, drawer, profile, recap, guide, new_game, finale, second_thoughts, dream_banner |
+| The rest of the page | app, toolbar, scoreboard, prompt, drawer, profile, recap, guide, new_game, finale, hindsight_panel, dream_banner |
 
 Hindsight can try every way to play because owners don't affect who pairs with whom. So atlas follows each chain once, for under 7,000 arrangements of couples, and solver searches those and remembers each position's result.
 

@@ -6,14 +6,14 @@ import ./drawer { Drawer }
 import ./dream_banner { DreamBanner }
 import ./finale { Finale }
 import ./guide { Welcome }
+import ./hindsight_panel { Hindsight }
+import ./hindsight_state
 import ./keys
-import ./looking_back
 import ./profile { Profile }
 import ./prompt { Prompt }
 import ./recap { Recap }
 import ./saving
 import ./scoreboard { Scoreboard }
-import ./second_thoughts { Hindsight }
 import ./session
 import ./settings { Switches }
 import ./sharing { BrowserCopier, Copier, GameLinkButton }
@@ -63,7 +63,7 @@ view Page() {
         if not session.game.turns.is_empty() { <GameLinkButton/> }
         if session.phase == :over and session.selected is none {
           <Finale/>
-          if looking_back.is_open { <Hindsight/> }
+          if hindsight_state.is_open { <Hindsight/> }
         }
         if session.selected is some(id) {
           <Profile id={id}/>

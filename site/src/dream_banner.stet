@@ -1,6 +1,6 @@
 // The sign that hangs over the cupboard all through a dream.
 import icons { Icon }
-import ./looking_back
+import ./hindsight_state
 import ./session
 import ./theater { Dream }
 
@@ -13,7 +13,7 @@ pub view DreamBanner(dream: Dream) {
       <b>"Dream sequence "</b>
       "What if {who} had added {turn.after.name(turn.newcomer)} in episode {dream.first_episode}?"
     </p>
-    <button class="primary" id="wake-up" on.click={looking_back.wake_up()}>
+    <button class="primary" id="wake-up" on.click={hindsight_state.wake_up()}>
       <Icon name={icons.alarm_clock}/>"Wake up"
     </button>
   </div>

@@ -3,7 +3,7 @@ import ./address
 import ./awards { awards }
 import ./faces { heart_path }
 import ./figures { Portrait }
-import ./second_thoughts { HindsightButton }
+import ./hindsight_panel { HindsightButton }
 import ./session
 import ./sharing { copy_link }
 import ./staging { Layout, everyday_mood }

@@ -3,7 +3,7 @@ import fields
 import icons { Icon }
 import extra/data_table
 import ./hindsight { Choice, Moral, Pick, moral_for }
-import ./looking_back
+import ./hindsight_state
 import ./session
 import ./shelves { Player }
 
@@ -11,7 +11,7 @@ pub view HindsightButton() {
   <button
     id="open-hindsight"
     on.click={
-      looking_back.open()
+      hindsight_state.open()
       Window.focus("hindsight")
       Window.scroll_to("hindsight")
     }
@@ -35,7 +35,7 @@ pub view Hindsight() {
         class="ghost icon"
         aria-label="Close Hindsight"
         on.click={
-          looking_back.close()
+          hindsight_state.close()
           Window.focus("open-hindsight")
         }
       >
@@ -43,14 +43,14 @@ pub view Hindsight() {
       </button>
     </header>
     <div class="morals" role="status">
-      if looking_back.choices is some(choices) {
+      if hindsight_state.choices is some(choices) {
         for player in people() { <p>{moral_in_words(player, moral_of(player, choices))}</p> }
       } else {
         <p><span class="spinner"></span>"Thinking of all that might have been…"</p>
       }
     </div>
     <p class="supposing">{supposition()}</p>
-    if looking_back.choices is some(choices) { <Choices choices={choices}/> }
+    if hindsight_state.choices is some(choices) { <Choices choices={choices}/> }
   </section>
 }
 
@@ -117,7 +117,7 @@ view Played(choice: Choice) {
   <button
     class="small"
     aria-label="Play from here, episode {choice.episode}"
-    on.click={looking_back.play_from(choice.episode)}
+    on.click={hindsight_state.play_from(choice.episode)}
   >
     "Play from here"
   </button>
@@ -133,7 +133,7 @@ view Best(choice: Choice, moral: Moral) {
       class="small"
       id="what-if-{choice.episode}"
       aria-label="What if? Episode {choice.episode}"
-      on.click={looking_back.dream_of(choice)}
+      on.click={hindsight_state.dream_of(choice)}
     >
       <Icon name={icons.cloud_moon}/>"What if?"
     </button>
