@@ -1,7 +1,7 @@
 // Every way that a cupboard's couples can go, worked out once. Who pairs with whom doesn't depend
 // on who owns them, so a few thousand places stand for the millions of ways to play a game.
 import ./cupboard {
-  Cupboard, Link, follows_the_rules, have_same_couples, is_settled, owners_change_no_chain,
+  Cupboard, Step, follows_the_rules, have_same_couples, is_settled, owners_change_no_chain,
   owners_unsettle_nobody, played_out, whole_chains_agree, with_newcomer,
 }
 import ./pieces { Hearts, Id, cast_size, everyone }
@@ -20,7 +20,7 @@ type Place { cupboard: Cupboard, drawer: List<Id>, hearts: List<Hearts>, roads: 
     and every id: Id { @hearts[id] == @cupboard.shelves.hearts_of(id) }
 
 // What comes of adding one piece.
-type Road { chain: List<Link>, to: Int }
+type Road { chain: List<Step>, to: Int }
 
 spec fn has_every_road(place: Place, places: [Place]) -> Bool {
   every id: Id {
@@ -34,7 +34,7 @@ spec fn is_true_road(road: Road?, from: Cupboard, newcomer: Id, places: [Place])
     and leads_to(from, newcomer, it.chain, places[it.to].cupboard)
 }
 
-spec fn leads_to(from: Cupboard, newcomer: Id, chain: [Link], to: Cupboard) -> Bool {
+spec fn leads_to(from: Cupboard, newcomer: Id, chain: [Step], to: Cupboard) -> Bool {
   opaque
   start = with_newcomer(from.shelves, newcomer, :first)
   follows_the_rules(start, newcomer, chain)
@@ -158,7 +158,7 @@ pub fn Atlas.after(self, from: Position, newcomer: Id, player: Player) -> Positi
   Position { ..from.with_owner(newcomer, player), place: @road(from, newcomer).to }
 }
 
-pub fn Atlas.chain(self, from: Position, newcomer: Id) -> [Link] {
+pub fn Atlas.chain(self, from: Position, newcomer: Id) -> [Step] {
   proved require @offers(from, newcomer)
 
   @road(from, newcomer).chain
@@ -219,7 +219,7 @@ pub proof fn roads_run_true(
   before: Shelves,
   newcomer: Id,
   player: Player,
-  chain: [Link],
+  chain: [Step],
 ) {
   spec start = with_newcomer(before, newcomer, player)
 

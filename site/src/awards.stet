@@ -25,7 +25,7 @@ fn homewrecker(game: Game) -> Award? {
 }
 
 fn most_dumped(game: Game) -> Award? {
-  jilted = game.turns.flat_map(turn => turn.chain.filter_map(link => link.jilted))
+  jilted = game.turns.flat_map(turn => turn.chain.filter_map(step => step.jilted))
   winner = try jilted.max_by(id => jilted.count(other => other == id))
   count = jilted.count(id => id == winner)
   times = if count == 1 { "once" } else { "{count} times" }

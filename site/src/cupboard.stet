@@ -27,7 +27,7 @@ spec fn would_elope(shelves: Shelves, a: Id, b: Id) -> Bool {
 }
 
 // One step of a chain. The seeker, who was single, paired with `found`, who left `jilted` for it.
-pub data Link { seeker: Id, found: Id, jilted: Id? }
+pub data Step { seeker: Id, found: Id, jilted: Id? }
 
 pub spec fn with_newcomer(shelves: Shelves, newcomer: Id, player: Player) -> Shelves {
   var owners = shelves.owners
@@ -35,43 +35,43 @@ pub spec fn with_newcomer(shelves: Shelves, newcomer: Id, player: Player) -> She
   Shelves { ..shelves, owners }
 }
 
-// How things stand once these links have been followed.
-pub spec fn played_out(start: Shelves, links: [Link]) -> Shelves {
+// How things stand once these steps have been followed.
+pub spec fn played_out(start: Shelves, steps: [Step]) -> Shelves {
   claim identical(result.cast, start.cast) and identical(result.owners, start.owners)
 
-  if links.is_empty() { return start }
-  with_link(played_out(start, links[..links.size - 1]), links[links.size - 1])
+  if steps.is_empty() { return start }
+  with_step(played_out(start, steps[..steps.size - 1]), steps[steps.size - 1])
 }
 
-pub spec fn with_link(shelves: Shelves, link: Link) -> Shelves {
+pub spec fn with_step(shelves: Shelves, step: Step) -> Shelves {
   var partners = shelves.partners
-  if link.jilted is some(jilted) { partners[jilted] = none }
-  partners[link.seeker] = link.found
-  partners[link.found] = link.seeker
+  if step.jilted is some(jilted) { partners[jilted] = none }
+  partners[step.seeker] = step.found
+  partners[step.found] = step.seeker
   Shelves { ..shelves, partners }
 }
 
-// Who goes looking after these links, if anyone does.
-pub spec fn next_seeker(newcomer: Id, links: [Link]) -> Id? {
-  if links.is_empty() { newcomer } else { links[links.size - 1].jilted }
+// Who goes looking after these steps, if anyone does.
+pub spec fn next_seeker(newcomer: Id, steps: [Step]) -> Id? {
+  if steps.is_empty() { newcomer } else { steps[steps.size - 1].jilted }
 }
 
-// At each link, the piece whose turn it is gets the best of those who would have it just then.
-pub spec fn follows_the_rules(start: Shelves, newcomer: Id, chain: [Link]) -> Bool {
+// At each step, the piece whose turn it is gets the best of those who would have it just then.
+pub spec fn follows_the_rules(start: Shelves, newcomer: Id, chain: [Step]) -> Bool {
   every at in 0..chain.size {
     chain[at].seeker == (if at == 0 { some(newcomer) } else { chain[at - 1].jilted })
-      and is_fair_link(played_out(start, chain[..at]), chain[at])
+      and is_fair_step(played_out(start, chain[..at]), chain[at])
   }
 }
 
-pub spec fn is_fair_link(shelves: Shelves, link: Link) -> Bool {
-  claim if result { would_elope(shelves, link.seeker, link.found) }
+pub spec fn is_fair_step(shelves: Shelves, step: Step) -> Bool {
+  claim if result { would_elope(shelves, step.seeker, step.found) }
 
   are_proper_couples(shelves)
-    and shelves.holds(link.seeker)
-    and shelves.partners[link.seeker] is none
-    and is_best_willing(shelves, link.seeker, link.found, cast_size)
-    and link.jilted == shelves.partners[link.found]
+    and shelves.holds(step.seeker)
+    and shelves.partners[step.seeker] is none
+    and is_best_willing(shelves, step.seeker, step.found, cast_size)
+    and step.jilted == shelves.partners[step.found]
 }
 
 pub fn Cupboard.new(take cast: Cast) -> Cupboard {
@@ -80,7 +80,7 @@ pub fn Cupboard.new(take cast: Cast) -> Cupboard {
 
 // Adds a piece from the drawer, and follows the chain to its end. Only one piece is ever restless:
 // first the newcomer, and then whoever was jilted last.
-pub fn Cupboard.introduce(edit self, newcomer: Id, player: Player) -> List<Link> {
+pub fn Cupboard.introduce(edit self, newcomer: Id, player: Player) -> List<Step> {
   require not @shelves.holds(newcomer)
   claim terminates
   claim never panics
@@ -95,25 +95,25 @@ pub fn Cupboard.introduce(edit self, newcomer: Id, player: Player) -> List<Link>
   claim identical(@shelves, played_out(start, result))
 
   @shelves.owners[newcomer] = player
-  var chain = List<Link>(), seeker = newcomer
+  var chain = List<Step>(), seeker = newcomer
   loop {
     // Any two who would elope include the seeker, so all is settled once it runs out of options.
     invariant are_proper_couples(@shelves) and is_the_only_restless(@shelves, seeker)
     invariant @shelves.kind(seeker) == @shelves.kind(newcomer)
 
-    // The links so far were fair, and lead to where things stand now.
+    // The steps so far were fair, and lead to where things stand now.
     invariant follows_the_rules(start, newcomer, chain)
     invariant identical(@shelves, played_out(start, chain))
     invariant seeker == next_seeker(newcomer, chain)
 
-    // Each link uses up some room, so the chain can't outgrow its list.
+    // Each step uses up some room, so the chain can't outgrow its list.
     invariant chain.size + room_to_trade_up(@shelves, @shelves.kind(newcomer), cast_size)
       <= cast_size * max_appeal
     decreases room_to_trade_up(@shelves, @shelves.kind(newcomer), cast_size)
 
     found = best_willing(@shelves, seeker) else return chain
     jilted = trade_up(edit @shelves, seeker, found)
-    chain.push(Link { seeker, found, jilted })
+    chain.push(Step { seeker, found, jilted })
     seeker = jilted else return chain
   }
 }
@@ -139,7 +139,7 @@ fn trade_up(edit shelves: Shelves, seeker: Id, found: Id) -> Id? {
   proved require is_best_willing(shelves, seeker, found, cast_size)
   claim identical(shelves.cast, old shelves.cast) and shelves.owners == old shelves.owners
   claim result == (old shelves).partners[found]
-  claim identical(shelves, with_link(old shelves, Link { seeker, found, jilted: result }))
+  claim identical(shelves, with_step(old shelves, Step { seeker, found, jilted: result }))
   claim are_proper_couples(shelves)
   claim if result is some(jilted) {
     is_the_only_restless(shelves, jilted) and shelves.kind(jilted) == shelves.kind(seeker)
@@ -174,7 +174,7 @@ spec fn is_the_only_restless(shelves: Shelves, seeker: Id) -> Bool {
   }
 }
 
-// A chain ends because each link makes one piece of the other kind happier, and none sadder.
+// A chain ends because each step makes one piece of the other kind happier, and none sadder.
 spec fn room_to_trade_up(shelves: Shelves, seeking: Kind, among: Int) -> Int {
   claim 0 <= result <= max(among, 0) * max_appeal
 
@@ -198,12 +198,12 @@ proof fn one_is_happier(before: Shelves, after: Shelves, seeking: Kind, lucky: I
   if among > 0 { one_is_happier(before, after, seeking, lucky, among - 1) }
 }
 
-// Since rankings have no ties, the rules leave no choice at any link.
+// Since rankings have no ties, the rules leave no choice at any step.
 pub proof fn fair_chains_agree(
   start: Shelves,
   newcomer: Id,
-  one: [Link],
-  other: [Link],
+  one: [Step],
+  other: [Step],
   count: Int,
 ) {
   require follows_the_rules(start, newcomer, one) and follows_the_rules(start, newcomer, other)
@@ -214,7 +214,7 @@ pub proof fn fair_chains_agree(
 }
 
 // A chain that follows the rules and leaves the cupboard settled is the only one that does.
-pub proof fn whole_chains_agree(start: Shelves, newcomer: Id, one: [Link], other: [Link]) {
+pub proof fn whole_chains_agree(start: Shelves, newcomer: Id, one: [Step], other: [Step]) {
   require follows_the_rules(start, newcomer, one) and is_settled(played_out(start, one))
   require follows_the_rules(start, newcomer, other) and is_settled(played_out(start, other))
   claim identical(one, other)
@@ -222,7 +222,7 @@ pub proof fn whole_chains_agree(start: Shelves, newcomer: Id, one: [Link], other
   spec shorter = min(one.size, other.size)
   fair_chains_agree(start, newcomer, one, other, shorter)
 
-  // The shorter chain leaves the cupboard settled, so the other has no link to add.
+  // The shorter chain leaves the cupboard settled, so the other has no step to add.
   prove is_settled(played_out(start, one[..shorter]))
 }
 
@@ -233,17 +233,17 @@ pub spec fn have_same_couples(one: Shelves, other: Shelves) -> Bool {
     and every id: Id { one.holds(id) == other.holds(id) }
 }
 
-pub proof fn owners_change_no_chain(one: Shelves, other: Shelves, newcomer: Id, chain: [Link]) {
+pub proof fn owners_change_no_chain(one: Shelves, other: Shelves, newcomer: Id, chain: [Step]) {
   require have_same_couples(one, other) and follows_the_rules(one, newcomer, chain)
   claim follows_the_rules(other, newcomer, chain)
   claim have_same_couples(played_out(one, chain), played_out(other, chain))
 
-  prove every at in 0..chain.size { is_fair_link(played_out(other, chain[..at]), chain[at]) } by {
+  prove every at in 0..chain.size { is_fair_step(played_out(other, chain[..at]), chain[at]) } by {
     owners_change_no_couples(one, other, chain[..at])
   }
 }
 
-proof fn owners_change_no_couples(one: Shelves, other: Shelves, chain: [Link]) {
+proof fn owners_change_no_couples(one: Shelves, other: Shelves, chain: [Step]) {
   require have_same_couples(one, other)
   claim have_same_couples(played_out(one, chain), played_out(other, chain))
 

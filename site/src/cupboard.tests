@@ -19,7 +19,7 @@ test "a player scores the hearts that each of their paired pieces has for its pa
 test "a dumped lid goes on down its list, and the last one is left alone" {
   var cupboard = two_couples()
   expect cupboard.introduce(4, :second)
-    == [Link { seeker: 4, found: 1, jilted: 0 }, Link { seeker: 0, found: 3, jilted: 2 }]
+    == [Step { seeker: 4, found: 1, jilted: 0 }, Step { seeker: 0, found: 3, jilted: 2 }]
   expect couples(cupboard) == ["Ann+Dan", "Eve+Bob"]
   expect cupboard.shelves.score(:first) == 3 + 6 + 0 + 6
   expect cupboard.shelves.score(:second) == 6
@@ -27,7 +27,7 @@ test "a dumped lid goes on down its list, and the last one is left alone" {
 
 test "a lid leaves for a new tub that it prefers" {
   var cupboard = two_couples()
-  expect cupboard.introduce(5, :second) == [Link { seeker: 5, found: 0, jilted: 1 }]
+  expect cupboard.introduce(5, :second) == [Step { seeker: 5, found: 0, jilted: 1 }]
   expect couples(cupboard) == ["Ann+Fay", "Cat+Dan"]
 }
 

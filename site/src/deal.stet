@@ -42,7 +42,7 @@ fn drama(start: Cupboard, edit rng: Rng) -> Int {
   for _ in 0..rehearsals {
     var cupboard = copy start
     for newcomer in rng.sample(start.shelves.drawer(), cast_size) {
-      breakups += cupboard.introduce(newcomer, :first).count(link => link.jilted is not none)
+      breakups += cupboard.introduce(newcomer, :first).count(step => step.jilted is not none)
     }
   }
 

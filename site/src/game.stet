@@ -1,6 +1,6 @@
 // Taking turns, and who wins.
 import ./cupboard {
-  Cupboard, Link, are_proper_couples, follows_the_rules, is_settled, next_seeker, played_out,
+  Cupboard, Step, are_proper_couples, follows_the_rules, is_settled, next_seeker, played_out,
   whole_chains_agree, with_newcomer,
 }
 import ./pieces { Id }
@@ -12,7 +12,7 @@ pub const turn_count = 10
 pub type Turn {
   pub readonly player: Player,
   pub readonly newcomer: Id,
-  pub readonly chain: List<Link>,
+  pub readonly chain: List<Step>,
   pub readonly before: Shelves,
   pub readonly after: Shelves,
 }
@@ -21,7 +21,7 @@ pub type Turn {
   claim follows_the_rules(with_newcomer(@before, @newcomer, @player), @newcomer, @chain)
   claim identical(@after, played_out(with_newcomer(@before, @newcomer, @player), @chain))
 
-pub fn Turn.breakups(self) -> Int { @chain.count(link => link.jilted is not none) }
+pub fn Turn.breakups(self) -> Int { @chain.count(step => step.jilted is not none) }
 
 // The newcomer is in, and nobody has proposed yet.
 pub fn Turn.on_arrival(self) -> Shelves {

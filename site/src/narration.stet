@@ -33,12 +33,12 @@ fn margin(shelves: Shelves, judge: Id, winner: Id, loser: Id) -> Text {
   }
 }
 
-// One sentence for each link of the chain, and one for whoever is left over.
+// One sentence for each step of the chain, and one for whoever is left over.
 pub fn synopsis(turn: Turn) -> List<Text> {
   names = turn.after.cast.pieces.map(piece => piece.name)
-  var sentences = turn.chain.map(link => match link.jilted {
-    some(jilted) => "{names[link.seeker]} takes {names[link.found]} from {names[jilted]}."
-    none => "{names[link.seeker]} pairs up with {names[link.found]}."
+  var sentences = turn.chain.map(step => match step.jilted {
+    some(jilted) => "{names[step.seeker]} takes {names[step.found]} from {names[jilted]}."
+    none => "{names[step.seeker]} pairs up with {names[step.found]}."
   })
 
   if turn.loner() is some(loner) { sentences.push("{names[loner]} is left single.") }

@@ -1,6 +1,6 @@
 // How the page picks its newcomer.
 import json { Json }
-import ./cupboard { Cupboard, Link, follows_the_rules, is_settled, played_out, with_newcomer }
+import ./cupboard { Cupboard, Step, follows_the_rules, is_settled, played_out, with_newcomer }
 import ./game { Game, turn_count }
 import ./pieces { Id }
 import ./shelves { Player, Shelves }
@@ -136,15 +136,15 @@ pub fn Rival.appraise(self, game: Game, newcomer: Id) -> Appraisal {
   Appraisal {
     newcomer,
     value: @outlook(cupboard, me, me.other(), turns - 1),
-    breakups: chain.count(link => breaks_up(link, game.cupboard.shelves, me.other())),
+    breakups: chain.count(step => breaks_up(step, game.cupboard.shelves, me.other())),
   }
 }
 
 // A couple that only formed during this chain doesn't count.
-pub fn breaks_up(link: Link, before: Shelves, household: Player) -> Bool {
-  jilted = link.jilted else return false
-  before.partners[link.found] == jilted
-    and (before.owners[jilted] == household or before.owners[link.found] == household)
+pub fn breaks_up(step: Step, before: Shelves, household: Player) -> Bool {
+  jilted = step.jilted else return false
+  before.partners[step.found] == jilted
+    and (before.owners[jilted] == household or before.owners[step.found] == household)
 }
 
 // The best that the rival can be sure of after some more turns, by minimax.
@@ -195,7 +195,7 @@ pub fn after_adding(take cupboard: Cupboard, newcomer: Id, player: Player) -> Cu
 
   // The rival's claims look ahead with this too, so it has to be the turn that the rules give.
   spec start = with_newcomer(old cupboard.shelves, newcomer, player)
-  claim any chain: List<Link> {
+  claim any chain: List<Step> {
     follows_the_rules(start, newcomer, chain)
       and identical(result.shelves, played_out(start, chain))
   }

@@ -1,5 +1,5 @@
 // Numbered arrows that show which lid would go to which tub.
-import ./cupboard { Link }
+import ./cupboard { Step }
 import ./figures { radius, rim_height }
 import ./game { Turn }
 import ./shelves { Shelves }
@@ -18,21 +18,22 @@ pub view Arrows(turn: Turn, placed: List<Actor>, layout: Layout) {
     >
       <path d="M0 0L10 5L0 10Z"/>
     </marker>
-    for at, step in steps(turn, placed, layout) key at { <Arrow step={step} number={at + 1}/> }
+    for at, route in routes(turn, placed, layout) key at { <Arrow route={route} number={at + 1}/> }
   </g>
 }
 
-type Step { curve: Curve, badge: Patch }
+// Where an arrow goes, and where its number sits.
+type Route { curve: Curve, badge: Patch }
 
-fn steps(turn: Turn, placed: [Actor], layout: Layout) -> List<Step> {
+fn routes(turn: Turn, placed: [Actor], layout: Layout) -> List<Route> {
   shelves = turn.on_arrival()
   var taken = placed.map(actor => tag_of(actor, shelves, turn.after.hearts_of(actor.id)).patch())
-  var laid_out = List<Step>()
-  for link in turn.chain {
-    curve = curve_of(link, shelves, placed)
+  var laid_out = List<Route>()
+  for step in turn.chain {
+    curve = curve_of(step, shelves, placed)
     badge = badge_on(curve, taken, layout)
     taken.push(badge)
-    laid_out.push(Step { curve, badge })
+    laid_out.push(Route { curve, badge })
   }
 
   laid_out
@@ -67,11 +68,11 @@ fn Curve.point_at(self, share: F64) -> Point {
   part_way(part_way(@start, @bend, share), part_way(@bend, @end, share), share)
 }
 
-fn curve_of(link: Link, shelves: Shelves, placed: [Actor]) -> Curve {
-  (lid, tub) = if shelves.kind(link.seeker) == :lid {
-    (link.seeker, link.found)
+fn curve_of(step: Step, shelves: Shelves, placed: [Actor]) -> Curve {
+  (lid, tub) = if shelves.kind(step.seeker) == :lid {
+    (step.seeker, step.found)
   } else {
-    (link.found, link.seeker)
+    (step.found, step.seeker)
   }
 
   base = actor_of(placed, tub).at
@@ -103,9 +104,9 @@ fn step_toward(from: Point, to: Point, distance: F64) -> Point {
   part_way(from, to, min(0.8, distance / (to.x - from.x).hypot(to.y - from.y)))
 }
 
-view Arrow(step: Step, number: Int) {
-  Curve { start, bend, end } = step.curve
-  badge = step.badge.center
+view Arrow(route: Route, number: Int) {
+  Curve { start, bend, end } = route.curve
+  badge = route.badge.center
 
   <path
     class="arrow"

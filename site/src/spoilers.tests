@@ -80,12 +80,12 @@ fn expect_room_for_the_numbers(game: Game, turn: Turn, layout: Layout) {
   shelves = turn.on_arrival()
   placed = actors(shelves, game.moves() + [turn.newcomer], layout)
   var taken = placed.map(actor => tag_of(actor, shelves, turn.after.hearts_of(actor.id)).patch())
-  for step in steps(turn, placed, layout) {
-    expect layout.fits(step.badge) and not taken.any(other => other.crowds(step.badge))
-    taken.push(step.badge)
+  for route in routes(turn, placed, layout) {
+    expect layout.fits(route.badge) and not taken.any(other => other.crowds(route.badge))
+    taken.push(route.badge)
 
-    (x, y) = (step.badge.center.x, step.badge.center.y)
-    along = List.filled_by(101, percent => step.curve.point_at(F64(percent) / 100.0))
+    (x, y) = (route.badge.center.x, route.badge.center.y)
+    along = List.filled_by(101, percent => route.curve.point_at(F64(percent) / 100.0))
     expect along.any(point => (point.x - x).hypot(point.y - y) < 31.0)
   }
 }

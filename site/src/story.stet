@@ -1,5 +1,5 @@
 // Turns a chain of proposals into the beats of an episode.
-import ./cupboard { Link, are_proper_couples, is_fair_link, next_seeker, played_out, with_link }
+import ./cupboard { Step, are_proper_couples, is_fair_step, next_seeker, played_out, with_step }
 import ./game { Turn }
 import ./pieces { Cast, Id }
 import ./shelves { Shelves }
@@ -51,19 +51,19 @@ spec fn news_in(scene: Scene) -> [News] {
 
 spec fn news_shown(beats: [Beat]) -> [News] { beats.flat_map(beat => news_in(beat.scene)) }
 
-spec fn news_of(link: Link, cast: Cast) -> [News] {
-  Link { seeker, found, jilted } = link
+spec fn news_of(step: Step, cast: Cast) -> [News] {
+  Step { seeker, found, jilted } = step
   couple: News = if cast.pieces[seeker].kind == :lid {
     :couple(seeker, found, jilted)
   } else {
     :couple(found, seeker, jilted)
   }
 
-  breakup_in(link) + [couple]
+  breakup_in(step) + [couple]
 }
 
-spec fn breakup_in(link: Link) -> [News] {
-  if link.jilted is some(jilted) { [:breakup(link.found, jilted, link.seeker)] } else { [] }
+spec fn breakup_in(step: Step) -> [News] {
+  if step.jilted is some(jilted) { [:breakup(step.found, jilted, step.seeker)] } else { [] }
 }
 
 pub fn beats_of(turn: Turn) -> List<Beat> {
@@ -72,28 +72,28 @@ pub fn beats_of(turn: Turn) -> List<Beat> {
   claim never panics
 
   // It shows every breakup and new couple of the chain, in order, and invents none.
-  claim news_shown(result) == turn.chain.flat_map(link => news_of(link, turn.before.cast))
+  claim news_shown(result) == turn.chain.flat_map(step => news_of(step, turn.before.cast))
 
-  // Only the last link can have a happy ending, so the early return below leaves none out.
+  // Only the last step can have a happy ending, so the early return below leaves none out.
   prove every at in 0..turn.chain.size - 1 { turn.chain[at].jilted is not none }
 
   var story = Story { shelves: turn.on_arrival() }
   story.show(:arrives(turn.newcomer))
 
   var seeker = turn.newcomer, ex: Id? = none
-  for at, link in turn.chain {
+  for at, step in turn.chain {
     invariant identical(story.shelves, played_out(turn.on_arrival(), turn.chain[..at]))
     invariant seeker == next_seeker(turn.newcomer, turn.chain[..at])
     invariant news_shown(story.beats)
       == turn.chain[..at].flat_map(it => news_of(it, turn.before.cast))
 
     match story.shelves.kind(seeker) {
-      :lid => story.lid_finds_tub(link, ex)
-      :tub => story.tub_attracts_lid(link)
+      :lid => story.lid_finds_tub(step, ex)
+      :tub => story.tub_attracts_lid(step)
     }
 
-    seeker = link.jilted else return story.beats
-    ex = link.found
+    seeker = step.jilted else return story.beats
+    ex = step.found
   }
 
   if story.shelves.kind(seeker) == :lid { story.show_refusals(seeker, ex) }
@@ -110,19 +110,19 @@ fn Story.show(edit self, take scene: Scene) {
   @beats.push(Beat { scene, shelves: @shelves })
 }
 
-fn Story.lid_finds_tub(edit self, link: Link, ex: Id?) {
-  proved require is_fair_link(@shelves, link) and @shelves.kind(link.seeker) == :lid
-  claim identical(@shelves, with_link(old @shelves, link))
+fn Story.lid_finds_tub(edit self, step: Step, ex: Id?) {
+  proved require is_fair_step(@shelves, step) and @shelves.kind(step.seeker) == :lid
+  claim identical(@shelves, with_step(old @shelves, step))
   claim @beats.last() is some(last) and identical(last.shelves, @shelves)
-  claim news_shown(@beats) == news_shown(old @beats) + news_of(link, @shelves.cast)
+  claim news_shown(@beats) == news_shown(old @beats) + news_of(step, @shelves.cast)
 
-  (lid, tub) = (link.seeker, link.found)
+  (lid, tub) = (step.seeker, step.found)
   @show_refusals(lid, ex)
   @show(:proposes(lid, tub))
   @shelves.separate(tub)
-  if link.jilted is some(jilted) { @show(:trades_up(tub, jilted, lid)) }
+  if step.jilted is some(jilted) { @show(:trades_up(tub, jilted, lid)) }
   @shelves.join(lid, tub)
-  @show(:pairs(lid, tub, link.jilted))
+  @show(:pairs(lid, tub, step.jilted))
 }
 
 // A dumped lid goes on from its ex, since the tubs above that one had all found someone better.
@@ -140,18 +140,18 @@ fn Story.show_refusals(edit self, lid: Id, ex: Id?) {
   }
 }
 
-fn Story.tub_attracts_lid(edit self, link: Link) {
-  proved require is_fair_link(@shelves, link) and @shelves.kind(link.seeker) == :tub
-  claim identical(@shelves, with_link(old @shelves, link))
+fn Story.tub_attracts_lid(edit self, step: Step) {
+  proved require is_fair_step(@shelves, step) and @shelves.kind(step.seeker) == :tub
+  claim identical(@shelves, with_step(old @shelves, step))
   claim @beats.last() is some(last) and identical(last.shelves, @shelves)
-  claim news_shown(@beats) == news_shown(old @beats) + news_of(link, @shelves.cast)
+  claim news_shown(@beats) == news_shown(old @beats) + news_of(step, @shelves.cast)
 
-  (tub, lid) = (link.seeker, link.found)
+  (tub, lid) = (step.seeker, step.found)
   admirers = @shelves.cast.ranking(tub).filter(id => @shelves.is_willing(id, tub))
   @show(:turns_heads(tub, lid, admirers))
   @shelves.separate(lid)
-  if link.jilted is some(jilted) { @show(:walks_out(lid, jilted, tub)) }
+  if step.jilted is some(jilted) { @show(:walks_out(lid, jilted, tub)) }
   @show(:proposes(lid, tub))
   @shelves.join(lid, tub)
-  @show(:pairs(lid, tub, link.jilted))
+  @show(:pairs(lid, tub, step.jilted))
 }

@@ -1,7 +1,7 @@
 // A rival's choice, read from an atlas. Hindsight asks for 30,000 of them, which would take the
 // Landlady herself several seconds.
 import ./atlas { Atlas, Position, reads_true, roads_run_true }
-import ./cupboard { Cupboard, Link, follows_the_rules, is_settled, played_out, with_newcomer }
+import ./cupboard { Cupboard, Step, follows_the_rules, is_settled, played_out, with_newcomer }
 import ./game { Game, turn_count }
 import ./pieces { Id }
 import ./rival { Appraisal, Rival, after_adding, best_of, breaks_up }
@@ -56,7 +56,7 @@ fn appraise(
   turns = min(rival.turns_ahead, turns_left)
   before = atlas.shelves(at)
   value = outlook(rival, atlas, atlas.after(at, newcomer, me), me, me.other(), turns - 1)
-  breakups = atlas.chain(at, newcomer).count(link => breaks_up(link, before, me.other()))
+  breakups = atlas.chain(at, newcomer).count(step => breaks_up(step, before, me.other()))
   prove every game: Game {
     if is_at(game, atlas, at, me, turns_left) {
       identical(Appraisal { newcomer, value, breakups }, rival.appraise(game, newcomer))
@@ -64,7 +64,7 @@ fn appraise(
   } by {
     reads_true(atlas, at, game.cupboard.shelves)
     keeps_in_step(atlas, at, game.cupboard, newcomer, me)
-    prove every chain: List<Link> {
+    prove every chain: List<Step> {
       if follows_the_rules(with_newcomer(before, newcomer, me), newcomer, chain)
           and is_settled(played_out(with_newcomer(before, newcomer, me), chain)) {
         identical(atlas.chain(at, newcomer), chain)
@@ -133,7 +133,7 @@ proof fn keeps_in_step(
   claim atlas.shows(atlas.after(at, newcomer, player), after)
 
   spec start = with_newcomer(cupboard.shelves, newcomer, player)
-  prove every chain: List<Link> {
+  prove every chain: List<Step> {
     if follows_the_rules(start, newcomer, chain) and identical(after, played_out(start, chain)) {
       atlas.shows(atlas.after(at, newcomer, player), after)
     }
