@@ -54,7 +54,7 @@ view Page() {
       <Scoreboard/>
       <div class="dresser" id="dresser" class.dreaming={theater.dream is not none}>
         if theater.dream is some(dream) { <DreamBanner dream={dream}/> }
-        <Stage key={session.links_taken_up}/>
+        <Stage key={session.stage_key}/>
         <Prompt/>
         <Drawer/>
       </div>

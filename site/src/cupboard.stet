@@ -126,7 +126,7 @@ fn best_willing(shelves: Shelves, seeker: Id) -> Id? {
   var best: Id? = none
   for other in 0..cast_size {
     if not shelves.is_willing(other, seeker) { continue }
-    if best is some(rival) and shelves.cast.prefers(seeker, rival, other) { continue }
+    if best is some(favorite) and shelves.cast.prefers(seeker, favorite, other) { continue }
     best = other
   }
 

@@ -1,7 +1,7 @@
 // The strip between the cupboard and the drawer, which says what's going on and what to do next.
 import icons { Icon }
 import ./game { Turn, turn_count }
-import ./narration { caption_of, damage, signed }
+import ./narration { caption_of, forecast, signed }
 import ./session
 import ./shelves { Player }
 import ./theater
@@ -50,7 +50,7 @@ fn heading() -> Text {
 fn message() -> Text {
   mover = session.name_of(session.game.player_to_move())
   match session.phase {
-    :choosing if session.spoiler is some(turn) => "{damage(turn)} {gains(turn)}."
+    :choosing if session.spoiler is some(turn) => "{forecast(turn)} {gains(turn)}."
     :choosing if session.plan is some(turn) =>
       "Will {turn.after.name(turn.newcomer)} find love? The lists have all the clues."
     :choosing if session.rival is none => "{mover}, pick a newcomer from the drawer."

@@ -19,8 +19,9 @@ pub var game = replay(deal(@deal_number), conflicts.last_seen.moves)
 pub var selected: Id? = none
 var touched: Id? = none
 
-// The pieces of a link's game make an entrance of their own, and don't slide over from the last's.
-pub var links_taken_up = 0
+// A new key gives a fresh stage, where the pieces make an entrance and don't slide over from the
+// last game's places. A link's game gets one.
+pub var stage_key = 0
 
 pub live as_saved = SavedGame { deal_number: @deal_number, rival: @rival, moves: @game.moves() }
 
@@ -102,7 +103,7 @@ pub fn resume(take saved: SavedGame) {
 
 // Puts a link's game in the place of this one, which is in the same cupboard.
 pub fn take_up(linked: SavedGame) {
-  @links_taken_up += 1
+  @stage_key += 1
   open(linked)
   save_or_catch_up(conflicts.last_seen)
 }
@@ -134,7 +135,7 @@ pub fn open(saved: SavedGame) {
 
 // Episodes are numbered from 1.
 pub fn rewatch(episode: Int) {
-  if @game.turns.get(episode - 1) is some(turn) { theater.show(turn, episode, is_repeat: true) }
+  if @game.turns.get(episode - 1) is some(turn) { theater.show(turn, episode, is_rerun: true) }
 }
 
 task remember_cupboard {

@@ -1,5 +1,5 @@
 import test_tabs { BrowserTab, css, open_tab, wait }
-import ./narration { damage, signed, synopsis }
+import ./narration { forecast, signed, synopsis }
 import ./pieces { everyone }
 import ./playing { drawer, households, introduce, open_first_cupboard, scores, start_game, status }
 import ./shelves { Shelves }
@@ -80,7 +80,7 @@ test "spoilers, the rival's moves, reruns, a reload and Undo all keep to the rul
     name = turn.after.name(turn.newcomer)
     tab.click(name)
     (yours, theirs) = (signed(turn.gain(:first)), signed(turn.gain(:second)))
-    expect status(tab) == "{damage(turn)} You {yours}, {opponent.title} {theirs}."
+    expect status(tab) == "{forecast(turn)} You {yours}, {opponent.title} {theirs}."
     tab.click("Introduce {name}")
     tab.click("Skip")
     expect model.play(turn.newcomer)

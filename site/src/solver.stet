@@ -9,19 +9,19 @@ import ./shelves { Player }
 import ./understudy { choice_of }
 
 // A rival is the second player. With none, both players are people.
-pub type Solver { atlas: Atlas, pub readonly rival: Rival?, leads: Map<Moment, Int> }
+pub type Solver { atlas: Atlas, pub readonly rival: Rival?, leads: Map<Situation, Int> }
   claim are_true_leads(@atlas, @rival, @leads)
 
-type Moment { at: Position, turns_left: Int }
+type Situation { at: Position, turns_left: Int }
 
-fn Moment.mover(self) -> Player {
+fn Situation.mover(self) -> Player {
   if @turns_left % 2 == 0 { :first } else { :second }
 }
 
-fn Moment.after(self, atlas: Atlas, newcomer: Id) -> Moment {
+fn Situation.after(self, atlas: Atlas, newcomer: Id) -> Situation {
   proved require atlas.offers(@at, newcomer) and @turns_left > 0
 
-  Moment { at: atlas.after(@at, newcomer, @mover()), turns_left: @turns_left - 1 }
+  Situation { at: atlas.after(@at, newcomer, @mover()), turns_left: @turns_left - 1 }
 }
 
 pub fn Solver.new(start: Cupboard, rival: Rival?) -> Solver {
@@ -36,14 +36,14 @@ pub fn Solver.margin(edit self, game: Game, newcomer: Id) -> Int {
   claim result == margin_of(newcomer, game, @rival) and @rival == old @rival
 
   at = @atlas.locate(game.cupboard) else panic("that game is in another cupboard")
-  now = Moment { at, turns_left: turn_count - game.turns.size }
+  now = Situation { at, turns_left: turn_count - game.turns.size }
   proof keeps_in_step(@atlas, now, game, newcomer)
   lead = final_lead(@atlas, @rival, now.after(@atlas, newcomer), edit @leads)
   if game.player_to_move() == :first { lead } else { -lead }
 }
 
 // The first player's lead at the end. Many orders of play meet, so each answer is kept in `leads`.
-fn final_lead(atlas: Atlas, rival: Rival?, now: Moment, edit leads: Map<Moment, Int>) -> Int {
+fn final_lead(atlas: Atlas, rival: Rival?, now: Situation, edit leads: Map<Situation, Int>) -> Int {
   proved require atlas.has(now.at) and 0 <= now.turns_left <= turn_count
   proved require are_true_leads(atlas, rival, leads)
   claim is_true_lead(atlas, rival, now, result) and are_true_leads(atlas, rival, leads)
@@ -84,7 +84,7 @@ fn final_lead(atlas: Atlas, rival: Rival?, now: Moment, edit leads: Map<Moment, 
 }
 
 // A person might add any piece, but a rival has just one in mind.
-fn candidates(atlas: Atlas, rival: Rival?, now: Moment) -> List<Id> {
+fn candidates(atlas: Atlas, rival: Rival?, now: Situation) -> List<Id> {
   proved require atlas.has(now.at) and 0 < now.turns_left <= turn_count
   claim every id in result { atlas.offers(now.at, id) }
   claim every game: Game {
@@ -118,21 +118,21 @@ fn lead_at(atlas: Atlas, at: Position) -> Int {
   atlas.score(at, :first) - atlas.score(at, :second)
 }
 
-spec fn Moment.stands_for(self, game: Game, atlas: Atlas) -> Bool {
+spec fn Situation.stands_for(self, game: Game, atlas: Atlas) -> Bool {
   atlas.shows(@at, game.cupboard.shelves) and game.turns.size + @turns_left == turn_count
 }
 
-spec fn is_true_lead(atlas: Atlas, rival: Rival?, now: Moment, lead: Int) -> Bool {
+spec fn is_true_lead(atlas: Atlas, rival: Rival?, now: Situation, lead: Int) -> Bool {
   every game: Game {
     if now.stands_for(game, atlas) { lead == final_lead_in(game, rival) }
   }
 }
 
-spec fn are_true_leads(atlas: Atlas, rival: Rival?, leads: Map<Moment, Int>) -> Bool {
-  every moment, lead in leads { is_true_lead(atlas, rival, moment, lead) }
+spec fn are_true_leads(atlas: Atlas, rival: Rival?, leads: Map<Situation, Int>) -> Bool {
+  every situation, lead in leads { is_true_lead(atlas, rival, situation, lead) }
 }
 
-proof fn keeps_in_step(atlas: Atlas, now: Moment, game: Game, newcomer: Id) {
+proof fn keeps_in_step(atlas: Atlas, now: Situation, game: Game, newcomer: Id) {
   require now.stands_for(game, atlas)
   require not game.is_over() and not game.cupboard.shelves.holds(newcomer)
   claim now.after(atlas, newcomer).stands_for(game.after(newcomer), atlas)

@@ -6,7 +6,7 @@ fn after(take game: Game, newcomer: Id) -> Game {
   game
 }
 
-// The ticket's words, played out on real games against the real rival, with nothing remembered.
+// What a margin means, played out on real games against the real rival, with nothing remembered.
 fn best_margin(game: Game, rival: Rival?, me: Player) -> Int {
   shelves = game.cupboard.shelves
   if game.is_over() { return shelves.score(me) - shelves.score(me.other()) }

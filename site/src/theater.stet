@@ -20,9 +20,9 @@ pub var dream: Dream? = none
 pub live beat: Beat? = @beats.get(@position)
 pub live is_premiere = @beat is not none and not @is_rerun and @dream is none
 
-pub fn show(turn: Turn, number: Int, is_repeat: Bool = false) {
+pub fn show(turn: Turn, number: Int, is_rerun: Bool = false) {
   cue(turn, number)
-  @is_rerun = is_repeat
+  @is_rerun = is_rerun
   @is_paused = false
   @dream = none
 }
