@@ -9,6 +9,16 @@ import ./rival { Rival }
 pub data SavedGame { deal_number: DealNumber, rival: Rival?, moves: List<Id> }
 pub SavedGame is Json
 
+pub type Progress = unstarted | unfinished | finished
+
+pub fn SavedGame.progress(self) -> Progress {
+  if @moves.is_empty() { return :unstarted }
+  if @moves.size < turn_count { :unfinished } else { :finished }
+}
+
+// As in "a game with Aunt Marge", or "a game with a friend".
+pub fn SavedGame.opponent(self) -> Str { @rival?.title else "a friend" }
+
 // Whether putting this game in the other's place would lose none of the other's moves.
 pub fn SavedGame.goes_on_from(self, other: SavedGame) -> Bool {
   claim result == every at, piece in other.moves {
@@ -118,7 +128,7 @@ pub fn Archive.latest(self) -> SavedGame? { @saves.values().max_by(save => save.
 
 // The game that changed last comes first.
 pub fn Archive.unfinished(self) -> List<SavedGame> {
-  saves = @saves.values().filter(save => 0 < save.game.moves.size < turn_count)
+  saves = @saves.values().filter(save => save.game.progress() == :unfinished)
   saves.sorted_by(save => save.order).reversed().map(save => save.game)
 }
 

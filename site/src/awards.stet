@@ -20,7 +20,7 @@ fn best_couple(game: Game) -> Award? {
 fn homewrecker(game: Game) -> Award? {
   turn = try game.turns.filter(it => it.breakups() > 0).max_by(it => it.breakups())
   breakups = turn.breakups().with_noun("breakup", "breakups")
-  citation = "{turn.after.name(turn.newcomer)}, who set off {breakups}"
+  citation = "{turn.newcomer_name()}, who set off {breakups}"
   Award { title: "Homewrecker", winner: turn.newcomer, citation }
 }
 

@@ -103,7 +103,7 @@ action offer_again(linked: SavedGame) {
 fn agrees_to_replace(yours: SavedGame) -> Bool {
   await dialog.confirm(
     "Replace your game in cupboard {yours.deal_number}?",
-    detail: "You have a game here with {yours.rival?.title else "a friend"}, and the link's isn't the same. This browser keeps one game for each cupboard.",
+    detail: "You have a game here with {yours.opponent()}, and the link's isn't the same. This browser keeps one game for each cupboard.",
     accept: "Open the link's game",
     decline: "Keep my game",
     is_destructive: true,

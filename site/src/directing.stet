@@ -72,7 +72,7 @@ fn spot_for(lid: Role, placed: [Actor], shelves: Shelves, layout: Layout) -> Poi
   }
 
   base = actor_of(placed, tub).at
-  inward = if base.x <= layout.width / 2.0 { 1.0 } else { -1.0 }
+  inward = layout.inward(base.x)
   own_radius = radius(shelves.piece(lid.id).size)
   x = base.x + side * inward * max(100.0, own_radius + radius(shelves.piece(tub).size) + 12.0)
   if not (own_radius <= x <= layout.width - own_radius) { return none }

@@ -11,7 +11,7 @@ pub view DreamBanner(dream: Dream) {
   <div class="dream-banner" role="group" aria-label="Dream sequence">
     <p>
       <b>"Dream sequence "</b>
-      "What if {who} had added {turn.after.name(turn.newcomer)} in episode {dream.first_episode}?"
+      "What if {who} had added {turn.newcomer_name()} in episode {dream.first_episode}?"
     </p>
     <button class="primary" id="wake-up" on.click={hindsight_state.wake_up()}>
       <Icon name={icons.alarm_clock}/>"Wake up"

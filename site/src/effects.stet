@@ -85,10 +85,7 @@ fn tip_of(
 
   // There's no room above the top shelf, so a bubble there goes to one side.
   var tip = if is_on_top_shelf(at) {
-    Point {
-      x: if at.x > layout.width / 2.0 { at.x - distance } else { at.x + distance },
-      y: at.y - 10.0,
-    }
+    Point { x: at.x + layout.inward(at.x) * distance, y: at.y - 10.0 }
   } else {
     Point { x: at.x, y: at.y - distance }
   }
@@ -111,7 +108,7 @@ pub view GossipTrail(speaker: Id, shelves: Shelves, placed: List<Actor>, layout:
 
   piece = shelves.piece(speaker)
   start = tip_of(speaker, shelves, placed, layout, true)
-  inward = if actor.at.x <= layout.width / 2.0 { 1.0 } else { -1.0 }
+  inward = layout.inward(actor.at.x)
   end = match piece.kind {
     :lid => Point { x: actor.at.x, y: tag_of(actor, shelves, none).top() }
     :tub => Point {

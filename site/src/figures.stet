@@ -16,6 +16,9 @@ fn face_scale(piece: Piece) -> F64 { 0.5 + scale(piece) / 2.0 }
 
 pub fn rim_height(tub: Piece) -> F64 { 74.0 * scale(tub) }
 
+// How far a lid's center is above its feet, when it stands.
+pub fn standing_height(lid: Piece) -> F64 { 1.22 * radius(lid.size) }
+
 table outline(shape: Shape) -> Literal {
   :round      => "M-50 0A50 50 0 1 1 50 0A50 50 0 1 1 -50 0Z"
   :square     => "M-38 -46H38Q47 -46 47 -37V39Q47 48 38 48H-38Q-47 48 -47 39V-37Q-47 -46 -38 -46Z"

@@ -21,6 +21,8 @@ pub type Turn {
   claim follows_the_rules(with_newcomer(@before, @newcomer, @player), @newcomer, @chain)
   claim identical(@after, played_out(with_newcomer(@before, @newcomer, @player), @chain))
 
+pub fn Turn.newcomer_name(self) -> Str { @after.name(@newcomer) }
+
 pub fn Turn.breakups(self) -> Int { @chain.count(step => step.jilted is not none) }
 
 // The newcomer is in, and nobody has proposed yet.

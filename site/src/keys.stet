@@ -31,7 +31,7 @@ pub fn press(event: KeyEvent) {
 }
 
 fn browse(step: Int) {
-  spares = session.shelves.spares(:lid) + session.shelves.spares(:tub)
+  spares = session.shelves.spares_in_order()
   current = spares.find_where(id => session.selected == id) else if step > 0 { -1 } else { 0 }
   session.select(spares[(current + step).floor_mod(spares.size)])
 }

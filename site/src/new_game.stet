@@ -2,7 +2,6 @@
 import widgets/dialog
 import ./archive { SavedGame }
 import ./deal { DealNumber }
-import ./game { turn_count }
 import ./rival { Rival }
 import ./saving { random_deal }
 import ./session
@@ -81,14 +80,13 @@ pub view NewGame(on.close) {
 }
 
 fn warning_for(cupboard: DealNumber) -> Text? {
-  game = try saving.archive.find(cupboard)
-  if game.moves.is_empty() { return none }
-  progress = if game.moves.size < turn_count { "unfinished" } else { "finished" }
-  "This will replace your {progress} game in that cupboard."
+  progress = try saving.archive.find(cupboard)?.progress()
+  if progress == :unstarted { return none }
+  "This will replace your {progress.name} game in that cupboard."
 }
 
 fn label(game: SavedGame) -> Text {
-  "Cupboard {game.deal_number} with {game.rival?.title else "a friend"}, episode {game.moves.size + 1}"
+  "Cupboard {game.deal_number} with {game.opponent()}, episode {game.moves.size + 1}"
 }
 
 view Opponent(title: Str, about: Str, is_chosen: Bool, on.choose) {

@@ -30,7 +30,6 @@ pub fn Piece.shares(self, feature: Feature, other: Piece) -> Bool {
 
 // How happy this piece would be with the other, who may feel differently.
 pub fn Piece.hearts_for(self, other: Piece) -> Hearts {
-  claim (result == 0) == (@size != other.size and @shape != other.shape and @color != other.color)
   claim result == hearts_by_the_rules(self, other)
 
   @hearts_from(:size, other) + @hearts_from(:shape, other) + @hearts_from(:color, other)

@@ -16,7 +16,7 @@ pub view Prompt() {
     }
     if session.plan is some(turn) {
       <button class="primary" on.click={session.introduce_selected()}>
-        "Introduce {turn.after.name(turn.newcomer)}"
+        "Introduce {turn.newcomer_name()}"
       </button>
     }
   </div>
@@ -40,7 +40,7 @@ fn heading() -> Text {
     :watching => {
       turn = session.staged.turns[theater.episode - 1]
       kind = if theater.dream is none { "Episode" } else { "Dream episode" }
-      "{kind} {theater.episode}: {session.name_of(turn.player)} added {turn.after.name(turn.newcomer)}"
+      "{kind} {theater.episode}: {session.name_of(turn.player)} added {turn.newcomer_name()}"
     }
     :over => "The end"
     :dream_over => "The end of the dream"
@@ -52,7 +52,7 @@ fn message() -> Text {
   match session.phase {
     :choosing if session.spoiler is some(turn) => "{forecast(turn)} {gains(turn)}."
     :choosing if session.plan is some(turn) =>
-      "Will {turn.after.name(turn.newcomer)} find love? The lists have all the clues."
+      "Will {turn.newcomer_name()} find love? The lists have all the clues."
     :choosing if session.rival is none => "{mover}, pick a newcomer from the drawer."
     :choosing => "Your turn. Pick a newcomer from the drawer."
     :watching => theater.beat.map(caption_of) else ""

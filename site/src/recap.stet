@@ -20,7 +20,7 @@ pub view Recap(turns: List<Turn>) {
 view Episode(number: Int, turn: Turn) {
   <li>
     <header>
-      <b>"{number}. {session.name_of(turn.player)} added {turn.after.name(turn.newcomer)}"</b>
+      <b>"{number}. {session.name_of(turn.player)} added {turn.newcomer_name()}"</b>
       for player in Player.all {
         <span class="tag {player.name}">
           <span class="sr-only">"{session.name_of(player)} "</span>{signed(turn.gain(player))}

@@ -149,7 +149,7 @@ task take_rivals_turn {
   restart on @game  // Another game may be opened in which it's also the rival's turn.
 
   opponent = @rival else return
-  for id in @shelves.spares(:lid) + @shelves.spares(:tub) {
+  for id in @shelves.spares_in_order() {
     @touched = id
     await sleep(rummage_time)
   }

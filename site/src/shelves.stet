@@ -39,6 +39,9 @@ pub spec fn Shelves.spare_count(self) -> Int { @owners.count(owner => owner is n
 
 pub fn Shelves.spares(self, kind: Kind) -> List<Id> { @drawer().filter(id => @kind(id) == kind) }
 
+// The whole drawer, in the order that the page lays it out.
+pub fn Shelves.spares_in_order(self) -> List<Id> { Kind.all.flat_map(kind => @spares(kind)) }
+
 pub fn Shelves.residents(self, kind: Kind) -> List<Id> {
   everyone.filter(id => @holds(id) and @kind(id) == kind)
 }

@@ -1,6 +1,6 @@
 // Where each piece stands, and the face that it makes.
 import ./faces { Mood }
-import ./figures { radius, rim_height }
+import ./figures { radius, rim_height, standing_height }
 import ./pieces { Hearts, Id }
 import ./shelves { Shelves }
 
@@ -17,6 +17,11 @@ const widest_tag = 130.0
 pub fn shelf_y(shelf: Int) -> F64 { 150.0 + F64(shelf) * shelf_spacing }
 
 pub fn Layout.height(self) -> F64 { shelf_y(@tub_shelves) + 28.0 }
+
+// The way from `x` to the middle of the cupboard, which is 1 for right and -1 for left.
+pub fn Layout.inward(self, x: F64) -> F64 {
+  if x <= @width / 2.0 { 1.0 } else { -1.0 }
+}
 
 pub data Point { x: F64, y: F64 }
 
@@ -97,7 +102,7 @@ fn seated(shelves: Shelves, lid: Id, tub: Actor) -> Point {
 }
 
 pub fn standing(shelves: Shelves, lid: Id, feet: Point) -> Point {
-  Point { x: feet.x, y: feet.y - 1.22 * radius(shelves.piece(lid).size) }
+  Point { x: feet.x, y: feet.y - standing_height(shelves.piece(lid)) }
 }
 
 pub const tag_height = 21.0
@@ -124,8 +129,8 @@ pub fn tag_of(actor: Actor, shelves: Shelves, later: Hearts?) -> Tag {
   (drop, tip) = match piece.kind {
     :tub => (14.0, -reach)
     :lid if actor.is_seated => (-min(0.62 * radius(piece.size) + 11.0, 34.0), reach)
-    :lid if actor.is_squeezed_in => (1.22 * radius(piece.size) - 14.0, 0.0)  // It's on the lid.
-    :lid => (1.22 * radius(piece.size) + 14.0, -reach)
+    :lid if actor.is_squeezed_in => (standing_height(piece) - 14.0, 0.0)  // It's on the lid.
+    :lid => (standing_height(piece) + 14.0, -reach)
   }
 
   Tag { hearts, center: Point { x: actor.at.x, y: actor.at.y + drop }, width, tip }
