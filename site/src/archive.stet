@@ -34,9 +34,13 @@ pub fn SavedGame.goes_on_from(self, other: SavedGame) -> Bool {
 
 // One change to a cupboard's game. Its `history` has the time of each change that led to it, and
 // then its own, in milliseconds. Its `order` is higher than that of any save known when it was
-// made.
-pub data Save { game: SavedGame, history: List<Int>, order: Int }
+// made. If damage has left no higher Int, the count goes on in `tally`, which can always take one
+// more mark. No other save has that field.
+pub data Save { game: SavedGame, history: List<Int>, order: Int, tally: Text? = none }
 pub Save is Json { is_saved = true }
+
+// Of the games in different cupboards, the one for which this is highest changed last.
+fn Save.recency(self) -> (Int, Int) { (@order, @tally?.size else 0) }
 
 // Whether this was made by going on from the other, in one change or more.
 pub fn Save.follows(self, other: Save) -> Bool {
@@ -124,12 +128,12 @@ pub fn Archive.save_in(self, cupboard: DealNumber) -> Save? { @saves.get(cupboar
 
 pub fn Archive.find(self, cupboard: DealNumber) -> SavedGame? { @saves.get(cupboard)?.game }
 
-pub fn Archive.latest(self) -> SavedGame? { @saves.values().max_by(save => save.order)?.game }
+pub fn Archive.latest(self) -> SavedGame? { @saves.values().max_by(save => save.recency())?.game }
 
 // The game that changed last comes first.
 pub fn Archive.unfinished(self) -> List<SavedGame> {
   saves = @saves.values().filter(save => save.game.progress() == :unfinished)
-  saves.sorted_by(save => save.order).reversed().map(save => save.game)
+  saves.sorted_by(save => save.recency()).reversed().map(save => save.game)
 }
 
 // `seen` is the cupboard's game as the caller last knew it. Returns the new save, unless there's
@@ -148,10 +152,8 @@ pub fn Archive.keep(edit self, game: SavedGame, seen: SavedGame?, now: Int) -> S
     new.follows(replaced) and new.outranks(replaced)
   }
 
-  // It's then the latest, unless damage has left no higher order.
-  claim result is none
-    or @latest() == game
-    or any _, save in old @saves { save.order == Int.max_value() }
+  // It's then the latest, whatever the clock and the other saves say.
+  claim result is none or @latest() == game
 
   // Playing in one cupboard never costs anyone their game in another.
   claim every other: DealNumber {
@@ -161,10 +163,15 @@ pub fn Archive.keep(edit self, game: SavedGame, seen: SavedGame?, now: Int) -> S
   before = @save_in(game.deal_number)
   if before is some(save) and save.game != seen { return none }
 
-  // The clock may have been put back. A damaged order may leave no room, which mustn't stop a save.
-  highest = @saves.values().map(save => save.order).max() else 0
-  order = max(now, highest.checked_add(1) else highest)
-  save = Save { game, history: (before?.history else []) + [now], order }
+  // The clock may have been put back, so the order can't go by that alone.
+  (highest, marks) = @saves.values().map(save => save.recency()).max() else (0, 0)
+  var save = Save { game, history: (before?.history else []) + [now], order: highest }
+  if highest < Int.max_value() {
+    save.order = max(now, highest + 1)
+  } else {
+    save.tally = "|".repeat(marks + 1)
+  }
+
   @saves[game.deal_number] = save
   save
 }

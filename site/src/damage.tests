@@ -1,11 +1,11 @@
 // Saves that can't be read, or whose moves can't all be made, in any version's format.
 import random
-import test_tabs
+import test_tabs { open_tab }
 import ./playing {
-  browser_with, damage_notice, drawer, introduce, notices, replace_question, scores, standing,
-  standing_at,
+  browser_with, copied_query, damage_notice, drawer, introduce, notices, replace_question, scores,
+  standing, standing_at,
 }
-import ./samples { friendly_json, list_json, lost_json }
+import ./samples { friendly_json, list_json, lost_game_link, lost_json }
 
 with test_tabs
 
@@ -69,6 +69,19 @@ test "damage is reported at each visit, until there's room to put it aside" {
   }
 
   for key in ["saves/12/a", "saves/12/a.unread"] { expect tab.stored(:local, key) == "soup" }
+}
+
+test "a new tab opens the latest game, even if another's order was damaged to the largest" {
+  set_time_limit(120s)
+  save = `{"game":{"deal_number":12,"moves":[0,12]},"history":[1000],"order":ORDER}`
+  tab = browser_with("saves/12/a", save.replace("ORDER", "{Int.max_value() - each(0, 1)}"))
+  expect standing_at(tab, "/") == "Episode 3 of 10 ♥18 ♥17" and notices(tab) == []
+  for link in [lost_game_link(4), "?deal=1&with=friend&moves=Ada", lost_game_link(6)] {
+    tab.visit("/{link}")
+    expect copied_query(open_tab("/")) == link
+  }
+
+  expect standing_at(tab, "/?deal=12") == "Episode 3 of 10 ♥18 ♥17" and notices(tab) == []
 }
 
 test "a damaged save is put aside, and its cupboard starts afresh" {
