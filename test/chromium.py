@@ -19,6 +19,10 @@ FOUR_MOVES = "?deal=7&with=marge&moves=Clyde,Ingrid,Stew,Edna"
 ENDING = FOUR_MOVES + ",Lottie,Jarvis,Norma,Rita,Hugo,Midge"
 
 
+class PageLeft(Exception):
+    """The tab went on to another page before it had answered."""
+
+
 class QuietHandler(http.server.SimpleHTTPRequestHandler):
     def log_message(self, *_):
         pass
@@ -49,6 +53,8 @@ class Browser:
             text, self.unread = self.unread.split(b"\0", 1)
             reply = json.loads(text)
             if reply.get("id") == sent:
+                if reply.get("error", {}).get("message") == "Inspected target navigated or closed":
+                    raise PageLeft
                 assert "error" not in reply, reply
                 return reply["result"]
 
@@ -95,7 +101,11 @@ class Tab:
         self.browser.send("Page.navigate", self.session, url=f"{self.browser.origin}/{query}")
 
     def finish_loading(self):
-        self.until("!window.isLeaving && document.querySelector('.prompt')")
+        has_loaded = "!window.isLeaving && document.querySelector('.prompt')"
+        try:
+            self.until(has_loaded)
+        except PageLeft:  # It was the old page that was asked.
+            self.until(has_loaded)
 
     def visit(self, query):
         self.start_loading(query)
