@@ -11,6 +11,7 @@ with test_tabs
 
 const four_moves = lost_game_link(4)
 const ten_moves = lost_game_link(10)
+const friendly_question = "Replace your game in cupboard 12?"
 
 test "a link asks before it costs you a move, whether or not your game is over" {
   set_time_limit(120s)
@@ -102,7 +103,7 @@ test "a link asks before it replaces a move that was made while it was loading" 
   browser.add_pieces(a, "Midge")
   b.visit("{with_a_friend}Ada,Rita")
   browser.hear_all()
-  expect b.is_visible("Replace your game in cupboard 12?") and not a.is_visible(catching_up)
+  expect b.is_visible(friendly_question) and not a.is_visible(catching_up)
   (answer, piece) = each(("Keep my game", "Midge"), ("Open the link's game", "Rita"))
   b.click(answer)
   _ = browser.after_reloading([a])
@@ -146,7 +147,7 @@ test "a link that was overruled asks only if you haven't played on from it" {
 
   browser.hear_all()
   expect b.is_visible(catching_up) and b.address() == "/?deal=12"
-  expect b.is_visible("Replace your game in cupboard 12?") == not has_played_on
+  expect b.is_visible(friendly_question) == not has_played_on
   expect recap(b) == ["1. Player 1 added Ada", "2. Player 2 added Midge"]
 }
 
@@ -157,7 +158,7 @@ test "a link isn't opened again when its tab catches up with an Undo that came a
   a.click("Undo")
   wait(4s)
   browser.hear_all()
-  expect b.is_visible(catching_up) and not b.is_visible("Replace your game in cupboard 12?")
+  expect b.is_visible(catching_up) and not b.is_visible(friendly_question)
   expect recap(b) == ["1. Player 1 added Ada"]
 }
 
